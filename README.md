@@ -1,0 +1,3 @@
+# handles
+
+A table of handles that can be copied from holder to holder, and recalled.
