@@ -1,0 +1,66 @@
+// The holders in most of these tests, and the host's handle to its one document.
+data Cast {
+  host: Holder<Text>,
+  plugin: Holder<Text>,
+  helper: Holder<Text>,
+  other: Holder<Text>,
+  report: Handle<Text>,
+}
+
+fn set_up(edit documents: HandleTable<Text>) -> Cast {
+  host = documents.add_holder()
+  plugin = documents.add_holder()
+  helper = documents.add_holder()
+  other = documents.add_holder()
+  Cast { host, plugin, helper, other, report: documents.insert(host, "report") }
+}
+
+test "closing the only handle hands the value back, once" {
+  var documents = HandleTable<Text>.new()
+  Cast { host, report, .. } = set_up(edit documents)
+  expect documents.get(host, report) == "report" and documents.handles_of(host) == [report]
+  expect documents.close(host, report) == "report"
+  expect documents.close(host, report) fails :not_held
+  expect documents.get(host, report) is none and documents.handles_of(host).is_empty()
+}
+
+test "a closed handle doesn't reach a value that's inserted later" {
+  var documents = HandleTable<Text>.new()
+  Cast { host, report, .. } = set_up(edit documents)
+  _ = documents.close(host, report)
+  expect documents.insert(host, "memo") != report
+  expect not documents.has(host, report)
+}
+
+test "a handle is refused from another holder, even one that has the same number" {
+  var documents = HandleTable<Text>.new()
+  Cast { host, plugin, report, .. } = set_up(edit documents)
+  own = documents.insert(plugin, "memo")
+  expect own.number == report.number
+  expect documents.get(plugin, report) is none
+  expect documents.close(plugin, report) fails :not_held
+  expect documents.get(plugin, plugin.handle(report.number)) == "memo"
+  expect documents.get(host, report) == "report"
+}
+
+test "a made-up number reaches nothing" {
+  var documents = HandleTable<Text>.new()
+  Cast { host, .. } = set_up(edit documents)
+  expect not documents.has(host, host.handle(each(Int.min_value(), -1, 0, 2, Int.max_value())))
+}
+
+unique type Connection { port_number: Int }
+
+test "a value that can't be copied comes back, even from an insert that's refused" {
+  var connections = HandleTable<Connection>.new()
+  var elsewhere = HandleTable<Connection>.new()
+  stranger = elsewhere.add_holder()
+  expect connections.insert(stranger, Connection { port_number: 1 }) fails Rejected {
+    reason: :unknown_holder,
+    value: Connection { port_number: 1 },
+  }
+
+  host = connections.add_holder()
+  handle = connections.insert(host, Connection { port_number: 2 })
+  expect connections.close(host, handle)?.port_number == 2
+}
