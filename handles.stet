@@ -82,6 +82,29 @@ pub fn HandleTable.insert(edit self, holder: Holder<T>, take value: T) -> Handle
   @directory.issue(id, holder)
 }
 
+// Gives `to` a new handle to the same value. A holder may copy a handle to itself.
+pub fn HandleTable.copy(edit self, holder: Holder<T>, handle: Handle<T>, to: Holder<T>) -> Handle<T>
+    fails Refusal {
+  source = @directory.find(holder, handle) else fail :not_held
+  if not @has_holder(to) { fail :unknown_holder }
+  id = @next_id()
+  @values.attach(id, @values.target(source))
+  @directory.issue(id, to)
+}
+
+// Moves a handle to `to`, who gets a new number for it. The old number stops working.
+pub fn HandleTable.transfer(
+  edit self,
+  holder: Holder<T>,
+  handle: Handle<T>,
+  to: Holder<T>,
+) -> Handle<T> fails Refusal {
+  id = @directory.find(holder, handle) else fail :not_held
+  if not @has_holder(to) { fail :unknown_holder }
+  @directory.withdraw(id)
+  @directory.issue(id, to)
+}
+
 // Gives up a handle, and hands its value back if that was the last handle to it.
 pub fn HandleTable.close(edit self, holder: Holder<T>, handle: Handle<T>) -> T? fails Refusal {
   id = @directory.find(holder, handle) else fail :not_held

@@ -49,6 +49,44 @@ test "a made-up number reaches nothing" {
   expect not documents.has(host, host.handle(each(Int.min_value(), -1, 0, 2, Int.max_value())))
 }
 
+test "a value is handed back when its last copy is closed, in any order" {
+  var documents = HandleTable<Text>.new()
+  Cast { host, plugin, report, .. } = set_up(edit documents)
+  given = documents.copy(host, report, to: plugin)
+  var held = [(host, report), (plugin, given)]
+  if each(false, true) { held.reverse() }
+
+  expect documents.close(held[0].0, held[0].1) is none
+  expect documents.close(held[1].0, held[1].1) == "report"
+}
+
+test "an edit through one handle is seen through its copies" {
+  var documents = HandleTable<Text>.new()
+  Cast { host, plugin, report, .. } = set_up(edit documents)
+  given = documents.copy(host, report, to: plugin)
+  if edit documents.get(plugin, given) is some(text) { text.add(", signed") }
+  expect documents.get(host, report) == "report, signed"
+}
+
+test "a transferred handle stops working, even once it has been transferred back" {
+  var documents = HandleTable<Text>.new()
+  Cast { host, plugin, report, .. } = set_up(edit documents)
+  moved = documents.transfer(host, report, to: plugin)
+  expect documents.get(plugin, moved) == "report" and not documents.has(host, report)
+
+  back = documents.transfer(plugin, moved, to: host)
+  expect not documents.has(host, report) and not documents.has(plugin, moved)
+  expect documents.close(host, back) == "report"
+}
+
+test "nobody can copy or transfer a handle that isn't theirs" {
+  var documents = HandleTable<Text>.new()
+  Cast { host, plugin, report, .. } = set_up(edit documents)
+  expect documents.copy(plugin, report, to: plugin) fails :not_held
+  expect documents.transfer(plugin, report, to: plugin) fails :not_held
+  expect documents.has(host, report) and documents.handles_of(plugin).is_empty()
+}
+
 unique type Connection { port_number: Int }
 
 test "a value that can't be copied comes back, even from an insert that's refused" {

@@ -23,7 +23,7 @@ pub type Values<T: Owned> {
 pub fn Values.new() -> Values<T> { Values { entries: Map(), targets: Map(), last_serial: 0 } }
 
 // Returns the value that a handle reaches.
-pub fn Values.target(self, id: Id) -> ValueId<T>? { @targets.get(id) }
+pub fn Values.target(self, id: Id) -> ValueId<T> { @targets[id] }
 
 pub fn Values.get(self, value_id: ValueId<T>) -> edit T? { (try @entries.get(value_id)).value }
 
@@ -34,6 +34,12 @@ pub fn Values.add(edit self, id: Id, take value: T) -> ValueId<T> {
   _ = @entries.put(value_id, Entry { value, reached_by: Set.of([id]) })
   @targets[id] = value_id
   value_id
+}
+
+// Lets one more handle reach a value.
+pub fn Values.attach(edit self, id: Id, value_id: ValueId<T>) {
+  @entries[value_id].reached_by.add(id)
+  @targets[id] = value_id
 }
 
 // Stops a handle from reaching its value, and returns the value if no other handle does.
