@@ -68,6 +68,19 @@ pub fn HandleTable.handles_of(self, holder: Holder<T>) -> List<Handle<T>> {
   @directory.handles_of(holder)
 }
 
+// Returns the id of each value that someone can still reach, oldest first.
+pub fn HandleTable.value_ids(self) -> List<ValueId<T>> { @values.value_ids() }
+
+// Lets the host read a value without a handle. Returns none if it has been handed back.
+pub fn HandleTable.value(self, value_id: ValueId<T>) -> read T? { @values.get(value_id) }
+
+// Lists everyone who can still reach a value, once each, in the order that they were added. The
+// list is empty if the value has been handed back.
+pub fn HandleTable.holders_of(self, value_id: ValueId<T>) -> List<Holder<T>> {
+  holders = @values.reaching(value_id).map(id => @directory.holder_of(id))
+  Set.of(holders).keys().sorted()
+}
+
 // Changing
 
 // Adds a holder, who starts with no handles.

@@ -87,6 +87,32 @@ test "nobody can copy or transfer a handle that isn't theirs" {
   expect documents.has(host, report) and documents.handles_of(plugin).is_empty()
 }
 
+test "the table lists who can reach each value" {
+  var documents = HandleTable<Text>.new()
+  Cast { host, plugin, helper, other, report } = set_up(edit documents)
+  report_id = try documents.value_id(host, report)
+  memo_id = try documents.value_id(other, documents.insert(other, "memo"))
+  _ = documents.copy(host, report, to: helper)
+  _ = documents.copy(host, report, to: helper)
+  _ = documents.transfer(host, report, to: plugin)
+
+  expect documents.value_ids() == [report_id, memo_id]
+  expect documents.value(report_id) == "report"
+  expect documents.holders_of(report_id) == [plugin, helper]
+  expect documents.holders_of(memo_id) == [other]
+}
+
+test "a value that has been handed back isn't listed" {
+  var documents = HandleTable<Text>.new()
+  Cast { host, report, .. } = set_up(edit documents)
+  report_id = try documents.value_id(host, report)
+  _ = documents.close(host, report)
+  expect documents.value_ids().is_empty()
+
+  _ = documents.insert(host, "memo")
+  expect documents.value(report_id) is none and documents.holders_of(report_id).is_empty()
+}
+
 unique type Connection { port_number: Int }
 
 test "a value that can't be copied comes back, even from an insert that's refused" {

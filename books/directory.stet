@@ -44,6 +44,8 @@ pub fn Directory.find(self, holder: Holder<T>, handle: Handle<T>) -> Id? {
   (try @accounts.get(holder)).ids.get(handle.number)
 }
 
+pub fn Directory.holder_of(self, id: Id) -> Holder<T> { @handles[id].holder }
+
 // Returns a holder's working handles, in the order that it got them.
 pub fn Directory.handles_of(self, holder: Holder<T>) -> List<Handle<T>> {
   account = @accounts.get(holder) else return []

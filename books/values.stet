@@ -27,6 +27,15 @@ pub fn Values.target(self, id: Id) -> ValueId<T> { @targets[id] }
 
 pub fn Values.get(self, value_id: ValueId<T>) -> edit T? { (try @entries.get(value_id)).value }
 
+// Returns the ids of all the values, oldest first.
+pub fn Values.value_ids(self) -> List<ValueId<T>> { @entries.keys().sorted() }
+
+// Returns the handles that reach a value, in no particular order.
+pub fn Values.reaching(self, value_id: ValueId<T>) -> List<Id> {
+  entry = @entries.get(value_id) else return []
+  entry.reached_by.keys()
+}
+
 // Stores a value, along with the first handle that reaches it.
 pub fn Values.add(edit self, id: Id, take value: T) -> ValueId<T> {
   @last_serial += 1
