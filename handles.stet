@@ -8,6 +8,7 @@ pub module
 
 import ./books/directory { Directory }
 import ./books/ids { Id }
+import ./books/lineage { Lineage }
 import ./books/values { Values }
 
 pub type Holder<T> = directory.Holder<T>
@@ -37,10 +38,14 @@ Rejected<T: Owned> is Shown {
 
 // A table can't be copied, since a copy would hand each value back a second time, and would go on
 // honoring the handles that the original cancels.
-pub unique type HandleTable<T: Owned> { directory: Directory<T>, values: Values<T>, last_id: Size }
+pub unique type HandleTable<T: Owned> {
+  directory: Directory<T>,
+  values: Values<T>,
+  lineage: Lineage,
+}
 
 pub fn HandleTable.new() -> HandleTable<T> {
-  HandleTable { directory: Directory.new(), values: Values.new(), last_id: 0 }
+  HandleTable { directory: Directory.new(), values: Values.new(), lineage: Lineage.new() }
 }
 
 // Reading
@@ -90,7 +95,7 @@ pub fn HandleTable.add_holder(edit self) -> Holder<T> { @directory.add_holder() 
 pub fn HandleTable.insert(edit self, holder: Holder<T>, take value: T) -> Handle<T>
     fails Rejected<T> {
   if not @has_holder(holder) { fail Rejected { reason: :unknown_holder, value } }
-  id = @next_id()
+  id = @lineage.add(none)
   _ = @values.add(id, value)
   @directory.issue(id, holder)
 }
@@ -100,12 +105,13 @@ pub fn HandleTable.copy(edit self, holder: Holder<T>, handle: Handle<T>, to: Hol
     fails Refusal {
   source = @directory.find(holder, handle) else fail :not_held
   if not @has_holder(to) { fail :unknown_holder }
-  id = @next_id()
+  id = @lineage.add(source)
   @values.attach(id, @values.target(source))
   @directory.issue(id, to)
 }
 
-// Moves a handle to `to`, who gets a new number for it. The old number stops working.
+// Moves a handle to `to`, who gets a new number for it. The old number stops working. It's still
+// the same handle, so whoever could recall it still can, and `to` can now recall its copies.
 pub fn HandleTable.transfer(
   edit self,
   holder: Holder<T>,
@@ -118,19 +124,33 @@ pub fn HandleTable.transfer(
   @directory.issue(id, to)
 }
 
-// Gives up a handle, and hands its value back if that was the last handle to it.
+// Gives up a handle, and hands its value back if that was the last handle to it. Its copies keep
+// working, and whoever could recall this handle can still recall them.
 pub fn HandleTable.close(edit self, holder: Holder<T>, handle: Handle<T>) -> T? fails Refusal {
   id = @directory.find(holder, handle) else fail :not_held
   @remove(id)
 }
 
-fn HandleTable.next_id(edit self) -> Id {
-  @last_id += 1
-  Id(@last_id)
+// Cancels every handle that was copied from this one, directly or not, whoever has it now. The
+// handle itself keeps working. Hands back the values that nobody can reach any more.
+pub fn HandleTable.recall(edit self, holder: Holder<T>, handle: Handle<T>) -> List<T>
+    fails Refusal {
+  id = @directory.find(holder, handle) else fail :not_held
+  @remove_all(@lineage.descendants(id))
+}
+
+fn HandleTable.remove_all(edit self, ids: [Id]) -> List<T> {
+  var handed_back = List<T>()
+  for id in ids {
+    if @remove(id) is some(value) { handed_back.push(value) }
+  }
+
+  handed_back
 }
 
 // Takes a handle out of all the books, and returns its value if no other handle reaches it.
 fn HandleTable.remove(edit self, id: Id) -> T? {
   @directory.withdraw(id)
+  @lineage.remove(id)
   @values.detach(id)
 }

@@ -113,6 +113,69 @@ test "a value that has been handed back isn't listed" {
   expect documents.value(report_id) is none and documents.holders_of(report_id).is_empty()
 }
 
+test "a recall cancels the copies and their copies, but not the handle itself" {
+  var documents = HandleTable<Text>.new()
+  Cast { host, plugin, helper, report, .. } = set_up(edit documents)
+  given = documents.copy(host, report, to: plugin)
+  passed_on = documents.copy(plugin, given, to: helper)
+  expect documents.recall(host, report).is_empty()
+  expect not documents.has(plugin, given) and not documents.has(helper, passed_on)
+  expect documents.close(host, report) == "report"
+}
+
+test "a recall leaves the handle's source and siblings alone" {
+  var documents = HandleTable<Text>.new()
+  Cast { host, plugin, helper, other, report } = set_up(edit documents)
+  given = documents.copy(host, report, to: plugin)
+  sibling = documents.copy(host, report, to: other)
+  passed_on = documents.copy(plugin, given, to: helper)
+  _ = documents.recall(plugin, given)
+  expect not documents.has(helper, passed_on)
+  expect documents.has(host, report) and documents.has(other, sibling)
+}
+
+test "closing or transferring the handle in between doesn't escape a recall" {
+  var documents = HandleTable<Text>.new()
+  Cast { host, plugin, helper, other, report } = set_up(edit documents)
+  given = documents.copy(host, report, to: plugin)
+  for _ in 0..each(1, 2, 3) { _ = documents.copy(plugin, given, to: helper) }
+  if each(false, true) {
+    _ = documents.close(plugin, given)
+  } else {
+    _ = documents.transfer(plugin, given, to: other)
+  }
+
+  _ = documents.recall(host, report)
+  expect documents.holders_of(try documents.value_id(host, report)) == [host]
+}
+
+test "the right to recall goes with a transferred handle" {
+  var documents = HandleTable<Text>.new()
+  Cast { host, plugin, other, report, .. } = set_up(edit documents)
+  given = documents.copy(host, report, to: plugin)
+  moved = documents.transfer(host, report, to: other)
+  expect documents.recall(host, report) fails :not_held
+  expect documents.recall(plugin, moved) fails :not_held
+  expect documents.has(plugin, given)
+
+  _ = documents.recall(other, moved)
+  expect not documents.has(plugin, given)
+}
+
+test "a canceled handle is refused by every call, even after its holder gets a new copy" {
+  var documents = HandleTable<Text>.new()
+  Cast { host, plugin, helper, report, .. } = set_up(edit documents)
+  canceled = documents.copy(host, report, to: plugin)
+  _ = documents.recall(host, report)
+  fresh = documents.copy(host, report, to: plugin)
+
+  expect documents.get(plugin, fresh) == "report" and documents.get(plugin, canceled) is none
+  expect documents.copy(plugin, canceled, to: helper) fails :not_held
+  expect documents.transfer(plugin, canceled, to: helper) fails :not_held
+  expect documents.recall(plugin, canceled) fails :not_held
+  expect documents.close(plugin, canceled) fails :not_held
+}
+
 unique type Connection { port_number: Int }
 
 test "a value that can't be copied comes back, even from an insert that's refused" {
