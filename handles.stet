@@ -36,6 +36,10 @@ Rejected<T: Owned> is Shown {
   fn text(self) -> LogLine { @reason.text() }
 }
 
+// A copy that can be recalled by itself. The borrower gets `given`, and the giver keeps `kept`,
+// which is an ordinary handle whose descendants are `given` and the copies made from that.
+pub data Loan<T> { kept: Handle<T>, given: Handle<T> }
+
 // A table can't be copied, since a copy would hand each value back a second time, and would go on
 // honoring the handles that the original cancels.
 pub unique type HandleTable<T: Owned> {
@@ -108,6 +112,16 @@ pub fn HandleTable.copy(edit self, holder: Holder<T>, handle: Handle<T>, to: Hol
   id = @lineage.add(source)
   @values.attach(id, @values.target(source))
   @directory.issue(id, to)
+}
+
+// Like `copy`, but the giver also gets a handle that stands for just this branch. Recalling or
+// redirecting that one leaves the giver's other copies alone. Close it when the loan is over.
+pub fn HandleTable.lend(edit self, holder: Holder<T>, handle: Handle<T>, to: Holder<T>) -> Loan<T>
+    fails Refusal {
+  if not @has(holder, handle) { fail :not_held }
+  if not @has_holder(to) { fail :unknown_holder }
+  kept = @copy(holder, handle, to: holder)
+  Loan { kept, given: @copy(holder, kept, to) }
 }
 
 // Moves a handle to `to`, who gets a new number for it. The old number stops working. It's still

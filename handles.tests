@@ -176,6 +176,21 @@ test "a canceled handle is refused by every call, even after its holder gets a n
   expect documents.close(plugin, canceled) fails :not_held
 }
 
+test "one loan can be recalled without the others, even after its borrower has closed it" {
+  var documents = HandleTable<Text>.new()
+  Cast { host, plugin, helper, other, report } = set_up(edit documents)
+  loan = documents.lend(host, report, to: plugin)
+  other_loan = documents.lend(host, report, to: other)
+  passed_on = documents.copy(plugin, loan.given, to: helper)
+  _ = documents.close(plugin, loan.given)
+
+  _ = documents.recall(host, loan.kept)
+  expect not documents.has(helper, passed_on) and documents.has(other, other_loan.given)
+
+  _ = documents.recall(host, report)
+  expect documents.handles_of(host) == [report] and not documents.has(other, other_loan.given)
+}
+
 unique type Connection { port_number: Int }
 
 test "a value that can't be copied comes back, even from an insert that's refused" {
