@@ -153,6 +153,22 @@ pub fn HandleTable.recall(edit self, holder: Holder<T>, handle: Handle<T>) -> Li
   @remove_all(@lineage.descendants(id))
 }
 
+// Makes every handle that `recall` would cancel reach the substitute instead, under the same
+// number. The handle itself keeps its value. Hands back the values that nobody can reach any more,
+// which includes the substitute if there was nothing to redirect.
+//
+// The substitute is always a new value, and never one that another handle reaches. Otherwise a
+// holder could spread a borrowed value to handles that its giver can't recall.
+pub fn HandleTable.redirect(
+  edit self,
+  holder: Holder<T>,
+  handle: Handle<T>,
+  take substitute: T,
+) -> List<T> fails Rejected<T> {
+  id = @directory.find(holder, handle) else fail Rejected { reason: :not_held, value: substitute }
+  @values.redirect(@lineage.descendants(id), substitute)
+}
+
 fn HandleTable.remove_all(edit self, ids: [Id]) -> List<T> {
   var handed_back = List<T>()
   for id in ids {

@@ -191,6 +191,55 @@ test "one loan can be recalled without the others, even after its borrower has c
   expect documents.handles_of(host) == [report] and not documents.has(other, other_loan.given)
 }
 
+test "a redirected branch reaches the substitute, which comes back when it's recalled" {
+  var documents = HandleTable<Text>.new()
+  Cast { host, plugin, helper, other, report } = set_up(edit documents)
+  loan = documents.lend(host, report, to: plugin)
+  sibling = documents.copy(host, report, to: other)
+  earlier = documents.copy(plugin, loan.given, to: helper)
+  expect documents.redirect(host, loan.kept, "redacted").is_empty()
+  later = documents.copy(plugin, loan.given, to: helper)
+
+  expect documents.get(plugin, loan.given) == "redacted"
+  expect documents.get(helper, earlier) == "redacted" and documents.get(helper, later) == "redacted"
+  expect documents.get(host, loan.kept) == "report" and documents.get(other, sibling) == "report"
+  expect documents.holders_of(try documents.value_id(host, report)) == [host, other]
+  expect documents.recall(host, report) == ["redacted"]
+}
+
+test "a redirect from higher up displaces an earlier substitute" {
+  var documents = HandleTable<Text>.new()
+  Cast { host, plugin, helper, report, .. } = set_up(edit documents)
+  given = documents.copy(host, report, to: plugin)
+  passed_on = documents.copy(plugin, given, to: helper)
+  _ = documents.redirect(plugin, given, "summary")
+  expect documents.redirect(host, report, "redacted") == ["summary"]
+  expect documents.get(helper, passed_on) == "redacted"
+}
+
+test "a copy that's made after a redirect reaches what its source does" {
+  var documents = HandleTable<Text>.new()
+  Cast { host, plugin, other, report, .. } = set_up(edit documents)
+  given = documents.copy(host, report, to: plugin)
+  _ = documents.redirect(host, report, "redacted")
+  later = documents.copy(host, report, to: other)
+  expect documents.close(host, report) is none
+  expect documents.close(other, later) == "report"
+  expect documents.close(plugin, given) == "redacted"
+}
+
+test "a substitute that isn't needed, or is refused, comes straight back" {
+  var documents = HandleTable<Text>.new()
+  Cast { host, plugin, report, .. } = set_up(edit documents)
+  expect documents.redirect(host, report, "unused") == ["unused"]
+  expect documents.redirect(plugin, report, "forged") fails Rejected {
+    reason: :not_held,
+    value: "forged",
+  }
+
+  expect documents.value_ids().size == 1 and documents.get(host, report) == "report"
+}
+
 unique type Connection { port_number: Int }
 
 test "a value that can't be copied comes back, even from an insert that's refused" {

@@ -61,3 +61,17 @@ pub fn Values.detach(edit self, id: Id) -> T? {
   Entry { value, .. } = try @entries.swap_remove(value_id)
   value
 }
+
+// Makes these handles reach a new value, and returns the values that are left with no handle.
+// That's the new value itself if there are no handles to move.
+pub fn Values.redirect(edit self, ids: [Id], take substitute: T) -> List<T> {
+  var handed_back = List<T>()
+  for id in ids {
+    if @detach(id) is some(value) { handed_back.push(value) }
+  }
+
+  first = ids.first() else return [substitute]
+  value_id = @add(first, substitute)
+  for id in ids[1..] { @attach(id, value_id) }
+  handed_back
+}
