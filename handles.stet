@@ -95,6 +95,16 @@ pub fn HandleTable.holders_of(self, value_id: ValueId<T>) -> List<Holder<T>> {
 // Adds a holder, who starts with no handles.
 pub fn HandleTable.add_holder(edit self) -> Holder<T> { @directory.add_holder() }
 
+// Closes all of a holder's handles and forgets the holder, as when a plug-in is unloaded. As with
+// any close, the copies that it gave to others keep working. Hands back the values that nobody can
+// reach any more.
+pub fn HandleTable.remove_holder(edit self, holder: Holder<T>) -> List<T> fails Refusal {
+  if not @has_holder(holder) { fail :unknown_holder }
+  handed_back = @remove_all(@directory.ids_of(holder))
+  @directory.remove_holder(holder)
+  handed_back
+}
+
 // Stores a value, and gives the holder the first handle to it.
 pub fn HandleTable.insert(edit self, holder: Holder<T>, take value: T) -> Handle<T>
     fails Rejected<T> {

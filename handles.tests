@@ -240,6 +240,32 @@ test "a substitute that isn't needed, or is refused, comes straight back" {
   expect documents.value_ids().size == 1 and documents.get(host, report) == "report"
 }
 
+test "removing a holder closes its handles, and its copies can still be recalled" {
+  var documents = HandleTable<Text>.new()
+  Cast { host, plugin, helper, report, .. } = set_up(edit documents)
+  given = documents.copy(host, report, to: plugin)
+  passed_on = documents.copy(plugin, given, to: helper)
+  _ = documents.lend(plugin, documents.insert(plugin, "scratch"), to: plugin)
+
+  expect documents.remove_holder(plugin) == ["scratch"]
+  expect not documents.has(plugin, given) and documents.has(helper, passed_on)
+  _ = documents.recall(host, report)
+  expect not documents.has(helper, passed_on)
+}
+
+test "a removed holder can't be given anything, and the giver loses nothing by trying" {
+  var documents = HandleTable<Text>.new()
+  Cast { host, plugin, report, .. } = set_up(edit documents)
+  _ = documents.remove_holder(plugin)
+  expect documents.add_holder() != plugin and not documents.has_holder(plugin)
+
+  expect documents.copy(host, report, to: plugin) fails :unknown_holder
+  expect documents.lend(host, report, to: plugin) fails :unknown_holder
+  expect documents.transfer(host, report, to: plugin) fails :unknown_holder
+  expect documents.remove_holder(plugin) fails :unknown_holder
+  expect documents.handles_of(host) == [report] and documents.handles_of(plugin).is_empty()
+}
+
 unique type Connection { port_number: Int }
 
 test "a value that can't be copied comes back, even from an insert that's refused" {

@@ -52,12 +52,18 @@ pub fn Directory.handles_of(self, holder: Holder<T>) -> List<Handle<T>> {
   account.ids.keys().sorted().map(number => holder.handle(number))
 }
 
+// Returns the ids that a holder has, in no particular order.
+pub fn Directory.ids_of(self, holder: Holder<T>) -> List<Id> { @accounts[holder].ids.values() }
+
 pub fn Directory.add_holder(edit self) -> Holder<T> {
   @last_serial += 1
   holder = Holder<T> { serial: @last_serial }
   @accounts[holder] = Account {}
   holder
 }
+
+// Removes a holder who has no handles left.
+pub fn Directory.remove_holder(edit self, holder: Holder<T>) { @accounts.swap_remove(holder) }
 
 // Gives an id to a holder, under a number that the holder has never had.
 pub fn Directory.issue(edit self, id: Id, holder: Holder<T>) -> Handle<T> {
