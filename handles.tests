@@ -281,3 +281,5 @@ test "a value that can't be copied comes back, even from an insert that's refuse
   handle = connections.insert(host, Connection { port_number: 2 })
   expect connections.close(host, handle)?.port_number == 2
 }
+
+expect "{Rejected { reason: :unknown_holder, value: "secret" }}" == "the table has no such holder"
