@@ -1,0 +1,78 @@
+// Runs the table on a million handles, in the shapes that would overflow the stack or take
+// quadratic time in a simpler design, and prints how long each takes.
+import handles { Handle, HandleTable, Holder }
+
+const count = 1_000_000
+
+data Scene { numbers: HandleTable<Int>, host: Holder<Int>, plugin: Holder<Int>, root: Handle<Int> }
+
+fn confirm(fact: Bool) {
+  if not fact { panic("the table gave a wrong answer") }
+}
+
+// Gives the plug-in a chain of copies, each made from the one before.
+fn Scene.chain(edit self, length: Size) -> List<Handle<Int>> {
+  var links: List<Handle<Int>> = [@numbers.copy(@host, @root, to: @plugin)]
+  for at in 1..length {
+    links.push(@numbers.copy(@plugin, links[at - 1], to: @plugin))
+  }
+
+  links
+}
+
+fn deep_chain(edit scene: Scene) {
+  _ = scene.chain(count)
+  _ = scene.numbers.redirect(scene.host, scene.root, 2)
+  confirm(scene.numbers.recall(scene.host, scene.root) == [2])
+}
+
+fn wide_fan(edit scene: Scene) {
+  for _ in 0..count {
+    _ = scene.numbers.copy(scene.host, scene.root, to: scene.plugin)
+  }
+
+  confirm(scene.numbers.remove_holder(scene.plugin).is_empty())
+}
+
+// Each close, from the bottom of the chain up, has half a million descendants to keep.
+fn fan_below_a_closing_chain(edit scene: Scene) {
+  links = scene.chain(count / 2)
+  for _ in 0..count / 2 {
+    _ = scene.numbers.copy(scene.plugin, links[links.size - 1], to: scene.plugin)
+  }
+
+  for link in reverse links { _ = scene.numbers.close(scene.plugin, link) }
+  confirm(scene.numbers.handles_of(scene.plugin).size == count / 2)
+  _ = scene.numbers.recall(scene.host, scene.root)
+}
+
+// A small recall mustn't pay for the rest of the table.
+fn small_recalls_in_a_large_table(edit scene: Scene) {
+  loans =
+    List.filled_by(count / 2, _ => scene.numbers.lend(scene.host, scene.root, to: scene.plugin))
+  for loan in loans {
+    _ = scene.numbers.recall(scene.host, loan.kept)
+    _ = scene.numbers.close(scene.host, loan.kept)
+  }
+}
+
+// Every shape ends with the root as the only handle.
+fn measure<E>(title: Str, shape: fn(edit Scene) fails E) {
+  var numbers = HandleTable<Int>.new()
+  host = numbers.add_holder()
+  plugin = numbers.add_holder()
+  root = numbers.insert(host, 1)
+  var scene = Scene { numbers, host, plugin, root }
+
+  start = Clock.monotonic()
+  shape(edit scene)
+  Console.print("{title}: {(Clock.monotonic() - start).ms()} ms")
+  confirm(scene.numbers.close(host, root) == 1 and scene.numbers.value_ids().is_empty())
+}
+
+fn main() {
+  measure("a deep chain", deep_chain)
+  measure("a wide fan", wide_fan)
+  measure("a fan below a closing chain", fan_below_a_closing_chain)
+  measure("small recalls in a large table", small_recalls_in_a_large_table)
+}
