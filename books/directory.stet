@@ -1,6 +1,6 @@
 // Who holds each handle, and under which number.
 
-import ./ids { Id }
+import ./ids { Id, are_distinct }
 
 // Someone who can hold handles, such as a host, a plug-in or a helper. The T keeps it from being
 // used with a table of another type, but nothing ties it to one table, so use it only with its own.
@@ -33,13 +33,59 @@ pub type Directory<T> {
   handles: Map<Id, Handle<T>> = Map(),
   last_serial: Size = 0,
 }
+  claim every holder: Holder<T> {
+    if @has_holder(holder) { holder.serial <= @last_serial }
+  }
+  // Each id has one handle, and each handle one id.
+  claim every handle: Handle<T> {
+    every id: Id { (@id_of(handle) == id) == (@handle_of(id) == handle) }
+  }
+  claim every handle: Handle<T> {
+    if @id_of(handle) is not none { @is_used(handle) }
+  }
+  // Nothing makes a number available again.
+  claim every method { @keeps_used(old self) }
 
-pub fn Directory.new() -> Directory<T> { Directory {} }
+pub spec fn Handle.owner(self) -> Holder<T> { @holder }
+
+pub spec fn Directory.id_of(self, handle: Handle<T>) -> Id? {
+  (try @accounts.get(handle.holder)).ids.get(handle.number)
+}
+
+pub spec fn Directory.handle_of(self, id: Id) -> Handle<T>? { @handles.get(id) }
+
+// Whether a handle's number has been used up, so that it can't be issued from now on.
+pub spec fn Directory.is_used(self, handle: Handle<T>) -> Bool {
+  if @accounts.get(handle.holder) is some(account) {
+    handle.number <= account.last_number
+  } else {
+    handle.holder.serial <= @last_serial
+  }
+}
+
+pub spec fn Directory.keeps_used(self, before: Directory<T>) -> Bool {
+  every handle: Handle<T> {
+    if before.is_used(handle) { @is_used(handle) }
+  }
+}
+
+pub spec fn Directory.has_holders_of(self, before: Directory<T>) -> Bool {
+  every holder: Holder<T> { @has_holder(holder) == before.has_holder(holder) }
+}
+
+pub fn Directory.new() -> Directory<T> {
+  claim every holder: Holder<T> { not result.has_holder(holder) }
+  claim every id: Id { result.handle_of(id) is none }
+
+  Directory {}
+}
 
 pub fn Directory.has_holder(self, holder: Holder<T>) -> Bool { @accounts.has(holder) }
 
 // Returns the id behind a handle, if it works and belongs to the holder who presents it.
 pub fn Directory.find(self, holder: Holder<T>, handle: Handle<T>) -> Id? {
+  claim result == if handle.owner() == holder { @id_of(handle) } else { none }
+
   if handle.holder != holder { return none }
   (try @accounts.get(holder)).ids.get(handle.number)
 }
@@ -48,14 +94,37 @@ pub fn Directory.holder_of(self, id: Id) -> Holder<T> { @handles[id].holder }
 
 // Returns a holder's working handles, in the order that it got them.
 pub fn Directory.handles_of(self, holder: Holder<T>) -> List<Handle<T>> {
+  claim every handle: Handle<T> { result.has(handle) == (@find(holder, handle) is not none) }
+
   account = @accounts.get(holder) else return []
   account.ids.keys().sorted().map(number => holder.handle(number))
 }
 
 // Returns the ids that a holder has, in no particular order.
-pub fn Directory.ids_of(self, holder: Holder<T>) -> List<Id> { @accounts[holder].ids.values() }
+pub fn Directory.ids_of(self, holder: Holder<T>) -> List<Id> {
+  require @has_holder(holder)
+  claim every id: Id {
+    result.has(id) == (@handle_of(id) is some(handle) and handle.owner() == holder)
+  }
+
+  claim are_distinct(result)
+
+  prove every number, id in @accounts[holder].ids {
+    @id_of(holder.handle(number)) == id and @handle_of(id) == holder.handle(number)
+  }
+
+  @accounts[holder].ids.values()
+}
 
 pub fn Directory.add_holder(edit self) -> Holder<T> {
+  claim not (old self).has_holder(result)
+  claim every holder: Holder<T> {
+    @has_holder(holder) == (holder == result or (old self).has_holder(holder))
+  }
+
+  claim every handle: Handle<T> { @id_of(handle) == (old self).id_of(handle) }
+  claim every id: Id { @handle_of(id) == (old self).handle_of(id) }
+
   @last_serial += 1
   holder = Holder<T> { serial: @last_serial }
   @accounts[holder] = Account {}
@@ -63,10 +132,32 @@ pub fn Directory.add_holder(edit self) -> Holder<T> {
 }
 
 // Removes a holder who has no handles left.
-pub fn Directory.remove_holder(edit self, holder: Holder<T>) { @accounts.swap_remove(holder) }
+pub fn Directory.remove_holder(edit self, holder: Holder<T>) {
+  require @has_holder(holder) and @accounts[holder].ids.is_empty()
+  claim every other: Holder<T> {
+    @has_holder(other) == (other != holder and (old self).has_holder(other))
+  }
+
+  claim every handle: Handle<T> { @id_of(handle) == (old self).id_of(handle) }
+  claim every id: Id { @handle_of(id) == (old self).handle_of(id) }
+
+  @accounts.swap_remove(holder)
+}
 
 // Gives an id to a holder, under a number that the holder has never had.
 pub fn Directory.issue(edit self, id: Id, holder: Holder<T>) -> Handle<T> {
+  require @has_holder(holder) and not @handles.has(id)
+  claim result.owner() == holder and not (old self).is_used(result)
+  claim every handle: Handle<T> {
+    @id_of(handle) == if handle == result { id } else { (old self).id_of(handle) }
+  }
+
+  claim every other: Id {
+    @handle_of(other) == if other == id { result } else { (old self).handle_of(other) }
+  }
+
+  claim @has_holders_of(old self)
+
   edit account = @accounts[holder]
   account.last_number += 1
   handle = holder.handle(account.last_number)
@@ -77,6 +168,17 @@ pub fn Directory.issue(edit self, id: Id, holder: Holder<T>) -> Handle<T> {
 
 // Takes an id away from its holder.
 pub fn Directory.withdraw(edit self, id: Id) {
+  require @handles.has(id)
+  claim every handle: Handle<T> {
+    @id_of(handle) == if (old self).id_of(handle) == id { none } else { (old self).id_of(handle) }
+  }
+
+  claim every other: Id {
+    @handle_of(other) == if other == id { none } else { (old self).handle_of(other) }
+  }
+
+  claim @has_holders_of(old self)
+
   handle = @handles[id]
   @accounts[handle.holder].ids.swap_remove(handle.number)
   @handles.swap_remove(id)
