@@ -47,6 +47,9 @@ pub unique type HandleTable<T: Owned> {
   values: Values<T>,
   lineage: Lineage,
 }
+  // The three books have the same handles.
+  claim every id: Id { @lineage.has(id) == (@directory.handle_of(id) is not none) }
+  claim every id: Id { @lineage.has(id) == (@values.target_of(id) is not none) }
 
 pub fn HandleTable.new() -> HandleTable<T> {
   HandleTable { directory: Directory.new(), values: Values.new(), lineage: Lineage.new() }
