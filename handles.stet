@@ -7,7 +7,7 @@
 pub module
 
 import ./books/directory { Directory }
-import ./books/ids { Id }
+import ./books/ids { Id, are_distinct }
 import ./books/lineage { Lineage }
 import ./books/values { Values }
 
@@ -50,8 +50,20 @@ pub unique type HandleTable<T: Owned> {
   // The three books have the same handles.
   claim every id: Id { @lineage.has(id) == (@directory.handle_of(id) is not none) }
   claim every id: Id { @lineage.has(id) == (@values.target_of(id) is not none) }
+  // A handle that stops working never works again.
+  claim every pub method except [get] { @keeps_dead(old self) }
+  // Nothing that happens to other handles changes whether one descends from another.
+  claim every pub method except [get] { @keeps_lineage(old self) }
+  claim every pub method except [get, add_holder, remove_holder] {
+    @directory.has_holders_of(old @directory)
+  }
+  claim every pub method except [get] {
+    if fails { identical(self, old self) }
+  }
 
 pub fn HandleTable.new() -> HandleTable<T> {
+  claim every handle: Handle<T> { not result.works(handle) }
+
   HandleTable { directory: Directory.new(), values: Values.new(), lineage: Lineage.new() }
 }
 
@@ -61,6 +73,8 @@ pub fn HandleTable.has_holder(self, holder: Holder<T>) -> Bool { @directory.has_
 
 // Whether this handle works for this holder.
 pub fn HandleTable.has(self, holder: Holder<T>, handle: Handle<T>) -> Bool {
+  claim result == (handle.owner() == holder and @works(handle))
+
   @directory.find(holder, handle) is not none
 }
 
@@ -72,6 +86,8 @@ pub fn HandleTable.get(self, holder: Holder<T>, handle: Handle<T>) -> edit T? {
 
 // Says which value a handle reaches, or returns none if it doesn't work for this holder.
 pub fn HandleTable.value_id(self, holder: Holder<T>, handle: Handle<T>) -> ValueId<T>? {
+  claim result == if handle.owner() == holder { @reaches(handle) } else { none }
+
   @values.target(try @directory.find(holder, handle))
 }
 
@@ -96,12 +112,30 @@ pub fn HandleTable.holders_of(self, value_id: ValueId<T>) -> List<Holder<T>> {
 // Changing
 
 // Adds a holder, who starts with no handles.
-pub fn HandleTable.add_holder(edit self) -> Holder<T> { @directory.add_holder() }
+pub fn HandleTable.add_holder(edit self) -> Holder<T> {
+  claim every other: Holder<T> {
+    @has_holder(other) == (other == result or (old self).has_holder(other))
+  }
+
+  claim not (old self).has_holder(result)
+  claim every other: Handle<T> { @reaches(other) == (old self).reaches(other) }
+
+  @directory.add_holder()
+}
 
 // Closes all of a holder's handles and forgets the holder, as when a plug-in is unloaded. As with
 // any close, the copies that it gave to others keep working. Hands back the values that nobody can
 // reach any more.
 pub fn HandleTable.remove_holder(edit self, holder: Holder<T>) -> List<T> fails Refusal {
+  claim fails == not (old self).has_holder(holder)
+  claim every other: Holder<T> {
+    @has_holder(other) == (other != holder and (old self).has_holder(other))
+  }
+
+  claim every other: Handle<T> {
+    @reaches(other) == if other.owner() == holder { none } else { (old self).reaches(other) }
+  }
+
   if not @has_holder(holder) { fail :unknown_holder }
   handed_back = @remove_all(@directory.ids_of(holder))
   @directory.remove_holder(holder)
@@ -111,6 +145,19 @@ pub fn HandleTable.remove_holder(edit self, holder: Holder<T>) -> List<T> fails 
 // Stores a value, and gives the holder the first handle to it.
 pub fn HandleTable.insert(edit self, holder: Holder<T>, take value: T) -> Handle<T>
     fails Rejected<T> {
+  claim fails == not (old self).has_holder(holder)
+  claim if succeeds {
+    @adds(old self, result, holder) and identical(@get(holder, result), some(old value))
+  }
+
+  claim if succeeds {
+    @reaches(result) is some(value_id) and (old self).value(value_id) is none
+  }
+
+  claim if succeeds {
+    every other: Handle<T> { not @descends(result, other) }
+  }
+
   if not @has_holder(holder) { fail Rejected { reason: :unknown_holder, value } }
   id = @lineage.add(none)
   _ = @values.add(id, value)
@@ -120,6 +167,17 @@ pub fn HandleTable.insert(edit self, holder: Holder<T>, take value: T) -> Handle
 // Gives `to` a new handle to the same value. A holder may copy a handle to itself.
 pub fn HandleTable.copy(edit self, holder: Holder<T>, handle: Handle<T>, to: Holder<T>) -> Handle<T>
     fails Refusal {
+  claim succeeds == ((old self).has(holder, handle) and (old self).has_holder(to))
+  claim if succeeds {
+    @adds(old self, result, to) and @reaches(result) == @reaches(handle)
+  }
+
+  claim if succeeds {
+    every other: Handle<T> {
+      @descends(result, other) == (other == handle or @descends(handle, other))
+    }
+  }
+
   source = @directory.find(holder, handle) else fail :not_held
   if not @has_holder(to) { fail :unknown_holder }
   id = @lineage.add(source)
@@ -131,6 +189,30 @@ pub fn HandleTable.copy(edit self, holder: Holder<T>, handle: Handle<T>, to: Hol
 // redirecting that one leaves the giver's other copies alone. Close it when the loan is over.
 pub fn HandleTable.lend(edit self, holder: Holder<T>, handle: Handle<T>, to: Holder<T>) -> Loan<T>
     fails Refusal {
+  claim succeeds == ((old self).has(holder, handle) and (old self).has_holder(to))
+  claim if succeeds { @has(holder, result.kept) and @has(to, result.given) }
+  claim if succeeds {
+    not (old self).works(result.kept) and not (old self).works(result.given)
+  }
+
+  claim if succeeds {
+    every other: Handle<T> {
+      @reaches(other) == (old self).reaches(
+        if other == result.kept or other == result.given { handle } else { other }
+      )
+    }
+  }
+
+  claim if succeeds {
+    every other: Handle<T> {
+      @descends(other, result.kept) == (other == result.given)
+        and not @descends(other, result.given)
+        and @descends(result.kept, other) == (other == handle or @descends(handle, other))
+        and @descends(result.given, other)
+          == (other == result.kept or @descends(result.kept, other))
+    }
+  }
+
   if not @has(holder, handle) { fail :not_held }
   if not @has_holder(to) { fail :unknown_holder }
   kept = @copy(holder, handle, to: holder)
@@ -145,6 +227,25 @@ pub fn HandleTable.transfer(
   handle: Handle<T>,
   to: Holder<T>,
 ) -> Handle<T> fails Refusal {
+  claim succeeds == ((old self).has(holder, handle) and (old self).has_holder(to))
+  claim if succeeds {
+    @has(to, result) and not (old self).works(result) and not @works(handle)
+  }
+
+  claim if succeeds {
+    every other: Handle<T> {
+      other == handle
+        or @reaches(other) == (old self).reaches(if other == result { handle } else { other })
+    }
+  }
+
+  claim if succeeds {
+    every other: Handle<T> {
+      @descends(result, other) == (old self).descends(handle, other)
+        and @descends(other, result) == (old self).descends(other, handle)
+    }
+  }
+
   id = @directory.find(holder, handle) else fail :not_held
   if not @has_holder(to) { fail :unknown_holder }
   @directory.withdraw(id)
@@ -154,6 +255,13 @@ pub fn HandleTable.transfer(
 // Gives up a handle, and hands its value back if that was the last handle to it. Its copies keep
 // working, and whoever could recall this handle can still recall them.
 pub fn HandleTable.close(edit self, holder: Holder<T>, handle: Handle<T>) -> T? fails Refusal {
+  claim succeeds == (old self).has(holder, handle)
+  claim if succeeds {
+    every other: Handle<T> {
+      @reaches(other) == if other == handle { none } else { (old self).reaches(other) }
+    }
+  }
+
   id = @directory.find(holder, handle) else fail :not_held
   @remove(id)
 }
@@ -162,6 +270,14 @@ pub fn HandleTable.close(edit self, holder: Holder<T>, handle: Handle<T>) -> T? 
 // handle itself keeps working. Hands back the values that nobody can reach any more.
 pub fn HandleTable.recall(edit self, holder: Holder<T>, handle: Handle<T>) -> List<T>
     fails Refusal {
+  claim succeeds == (old self).has(holder, handle)
+  claim if succeeds {
+    every other: Handle<T> {
+      @reaches(other)
+        == if (old self).descends(other, handle) { none } else { (old self).reaches(other) }
+    }
+  }
+
   id = @directory.find(holder, handle) else fail :not_held
   @remove_all(@lineage.descendants(id))
 }
@@ -178,13 +294,32 @@ pub fn HandleTable.redirect(
   handle: Handle<T>,
   take substitute: T,
 ) -> List<T> fails Rejected<T> {
+  claim succeeds == (old self).has(holder, handle)
+  claim if succeeds {
+    every other: Handle<T> {
+      if (old self).descends(other, handle) {
+        @reaches(other) is some(value_id)
+          and (old self).value(value_id) is none
+          and identical(@value(value_id), some(old substitute))
+      } else {
+        @reaches(other) == (old self).reaches(other)
+      }
+    }
+  }
+
   id = @directory.find(holder, handle) else fail Rejected { reason: :not_held, value: substitute }
   @values.redirect(@lineage.descendants(id), substitute)
 }
 
 fn HandleTable.remove_all(edit self, ids: [Id]) -> List<T> {
+  proved require are_distinct(ids)
+  proved require every id in ids { @lineage.has(id) }
+  claim @lacks(old self, ids)
+
   var handed_back = List<T>()
-  for id in ids {
+  for done, id in ids {
+    invariant @lacks(old self, ids[..done])
+
     if @remove(id) is some(value) { handed_back.push(value) }
   }
 
@@ -193,7 +328,82 @@ fn HandleTable.remove_all(edit self, ids: [Id]) -> List<T> {
 
 // Takes a handle out of all the books, and returns its value if no other handle reaches it.
 fn HandleTable.remove(edit self, id: Id) -> T? {
+  require @lineage.has(id)
+  claim @lacks(old self, [id])
+
   @directory.withdraw(id)
   @lineage.remove(id)
   @values.detach(id)
+}
+
+// The claims above are written in terms of these definitions, which are never compiled.
+
+// Whether a handle works for the holder that it was given to.
+pub spec fn HandleTable.works(self, handle: Handle<T>) -> Bool {
+  @directory.id_of(handle) is not none
+}
+
+// The value that a handle reaches, or none if it doesn't work.
+pub spec fn HandleTable.reaches(self, handle: Handle<T>) -> ValueId<T>? {
+  @values.target_of(try @directory.id_of(handle))
+}
+
+// Whether both handles work, and the first was copied from the second, directly or not. The claims
+// on `insert`, `copy`, `lend` and `transfer` say how this comes about.
+pub spec fn HandleTable.descends(self, handle: Handle<T>, ancestor: Handle<T>) -> Bool {
+  @directory.id_of(handle) is some(id)
+    and @directory.id_of(ancestor) is some(above)
+    and @lineage.descends(id, above)
+}
+
+// Whether a handle doesn't work, and its number has been used up.
+pub spec fn HandleTable.is_dead(self, handle: Handle<T>) -> Bool {
+  @directory.is_used(handle) and not @works(handle)
+}
+
+spec fn HandleTable.keeps_dead(self, before: HandleTable<T>) -> Bool {
+  every handle: Handle<T> {
+    if before.is_dead(handle) or (before.works(handle) and not @works(handle)) { @is_dead(handle) }
+  }
+}
+
+spec fn HandleTable.keeps_lineage(self, before: HandleTable<T>) -> Bool {
+  every handle: Handle<T> {
+    every other: Handle<T> {
+      if before.works(handle) and before.works(other) and @works(handle) and @works(other) {
+        @descends(handle, other) == before.descends(handle, other)
+      }
+    }
+  }
+}
+
+// Whether a holder has one new handle, which has no descendants, and all the others reach what they
+// did.
+spec fn HandleTable.adds(
+  self,
+  before: HandleTable<T>,
+  handle: Handle<T>,
+  holder: Holder<T>,
+) -> Bool {
+  handle.owner() == holder
+    and @works(handle)
+    and not before.works(handle)
+    and every other: Handle<T> {
+      not @descends(other, handle) and (other == handle or @reaches(other) == before.reaches(other))
+    }
+}
+
+// Whether these ids have been removed, and the other handles are as they were.
+spec fn HandleTable.lacks(self, before: HandleTable<T>, ids: [Id]) -> Bool {
+  @directory.has_holders_of(before.directory)
+    and @directory.keeps_used(before.directory)
+    and @lineage.agrees_with(before.lineage)
+    and every id: Id {
+      if ids.has(id) {
+        not @lineage.has(id)
+      } else {
+        @directory.handle_of(id) == before.directory.handle_of(id)
+          and @values.target_of(id) == before.values.target_of(id)
+      }
+    }
 }
