@@ -54,6 +54,12 @@ pub unique type HandleTable<T: Owned> {
   claim every pub method except [get] { @keeps_dead(old self) }
   // Nothing that happens to other handles changes whether one descends from another.
   claim every pub method except [get] { @keeps_lineage(old self) }
+  // A value isn't changed or swapped for another while it's in the table.
+  claim every pub method except [get] { @keeps_values(old self) }
+  // No value comes or goes, except by the calls whose own claims account for it.
+  claim every pub method except [get, remove_holder, insert, close, recall, redirect] {
+    @balances(old self, came_in: [], went_out: [])
+  }
   claim every pub method except [get, add_holder, remove_holder] {
     @directory.has_holders_of(old @directory)
   }
@@ -93,11 +99,17 @@ pub fn HandleTable.value_id(self, holder: Holder<T>, handle: Handle<T>) -> Value
 
 // Returns a holder's working handles, in the order that it got them.
 pub fn HandleTable.handles_of(self, holder: Holder<T>) -> List<Handle<T>> {
+  claim every handle: Handle<T> { result.has(handle) == @has(holder, handle) }
+
   @directory.handles_of(holder)
 }
 
 // Returns the id of each value that someone can still reach, oldest first.
-pub fn HandleTable.value_ids(self) -> List<ValueId<T>> { @values.value_ids() }
+pub fn HandleTable.value_ids(self) -> List<ValueId<T>> {
+  claim every value_id: ValueId<T> { result.has(value_id) == (@value(value_id) is not none) }
+
+  @values.value_ids()
+}
 
 // Lets the host read a value without a handle. Returns none if it has been handed back.
 pub fn HandleTable.value(self, value_id: ValueId<T>) -> read T? { @values.get(value_id) }
@@ -105,6 +117,14 @@ pub fn HandleTable.value(self, value_id: ValueId<T>) -> read T? { @values.get(va
 // Lists everyone who can still reach a value, once each, in the order that they were added. The
 // list is empty if the value has been handed back.
 pub fn HandleTable.holders_of(self, value_id: ValueId<T>) -> List<Holder<T>> {
+  claim every handle: Handle<T> {
+    if @reaches(handle) == value_id { result.has(handle.owner()) }
+  }
+
+  claim every holder in result {
+    any handle: Handle<T> { handle.owner() == holder and @reaches(handle) == value_id }
+  }
+
   holders = @values.reaching(value_id).map(id => @directory.holder_of(id))
   Set.of(holders).keys().sorted()
 }
@@ -128,6 +148,7 @@ pub fn HandleTable.add_holder(edit self) -> Holder<T> {
 // reach any more.
 pub fn HandleTable.remove_holder(edit self, holder: Holder<T>) -> List<T> fails Refusal {
   claim fails == not (old self).has_holder(holder)
+  claim if succeeds { @balances(old self, came_in: [], went_out: result) }
   claim every other: Holder<T> {
     @has_holder(other) == (other != holder and (old self).has_holder(other))
   }
@@ -146,6 +167,8 @@ pub fn HandleTable.remove_holder(edit self, holder: Holder<T>) -> List<T> fails 
 pub fn HandleTable.insert(edit self, holder: Holder<T>, take value: T) -> Handle<T>
     fails Rejected<T> {
   claim fails == not (old self).has_holder(holder)
+  claim if fails rejected { identical(rejected.value, old value) }
+  claim if succeeds { @balances(old self, came_in: [old value], went_out: []) }
   claim if succeeds {
     @adds(old self, result, holder) and identical(@get(holder, result), some(old value))
   }
@@ -257,6 +280,10 @@ pub fn HandleTable.transfer(
 pub fn HandleTable.close(edit self, holder: Holder<T>, handle: Handle<T>) -> T? fails Refusal {
   claim succeeds == (old self).has(holder, handle)
   claim if succeeds {
+    @balances(old self, came_in: [], went_out: if result is some(value) { [value] } else { [] })
+  }
+
+  claim if succeeds {
     every other: Handle<T> {
       @reaches(other) == if other == handle { none } else { (old self).reaches(other) }
     }
@@ -271,6 +298,7 @@ pub fn HandleTable.close(edit self, holder: Holder<T>, handle: Handle<T>) -> T? 
 pub fn HandleTable.recall(edit self, holder: Holder<T>, handle: Handle<T>) -> List<T>
     fails Refusal {
   claim succeeds == (old self).has(holder, handle)
+  claim if succeeds { @balances(old self, came_in: [], went_out: result) }
   claim if succeeds {
     every other: Handle<T> {
       @reaches(other)
@@ -295,6 +323,11 @@ pub fn HandleTable.redirect(
   take substitute: T,
 ) -> List<T> fails Rejected<T> {
   claim succeeds == (old self).has(holder, handle)
+  claim if fails rejected { identical(rejected.value, old substitute) }
+  claim if succeeds {
+    @balances(old self, came_in: [old substitute], went_out: result)
+  }
+
   claim if succeeds {
     every other: Handle<T> {
       if (old self).descends(other, handle) {
@@ -315,10 +348,12 @@ fn HandleTable.remove_all(edit self, ids: [Id]) -> List<T> {
   proved require are_distinct(ids)
   proved require every id in ids { @lineage.has(id) }
   claim @lacks(old self, ids)
+  claim @balances(old self, came_in: [], went_out: result)
 
   var handed_back = List<T>()
   for done, id in ids {
     invariant @lacks(old self, ids[..done])
+    invariant @balances(old self, came_in: [], went_out: handed_back)
 
     if @remove(id) is some(value) { handed_back.push(value) }
   }
@@ -330,10 +365,38 @@ fn HandleTable.remove_all(edit self, ids: [Id]) -> List<T> {
 fn HandleTable.remove(edit self, id: Id) -> T? {
   require @lineage.has(id)
   claim @lacks(old self, [id])
+  claim @balances(old self, came_in: [], went_out: if result is some(value) { [value] } else { [] })
 
   @directory.withdraw(id)
   @lineage.remove(id)
   @values.detach(id)
+}
+
+// A value is in the table for just as long as some handle reaches it. So the call that takes away
+// its last handle takes it out, and by that call's `balances`, hands it back.
+pub proof fn is_stored_while_reached<T: Owned>(handles: HandleTable<T>, value_id: ValueId<T>) {
+  claim (handles.value(value_id) is not none)
+    == any handle: Handle<T> { handles.reaches(handle) == value_id }
+
+  if handles.values.has(value_id) {
+    id = handles.values.first_reaching(value_id)
+    if handles.directory.handle_of(id) is some(handle) { prove handles.reaches(handle) == value_id }
+  }
+}
+
+// A handle gets its own holder the value that it reaches, and gets anyone else nothing.
+pub proof fn only_serves_its_holder<T: Owned>(
+  handles: HandleTable<T>,
+  holder: Holder<T>,
+  handle: Handle<T>,
+) {
+  claim (handles.get(holder, handle) is not none)
+    == (handle.owner() == holder and handles.works(handle))
+  claim if handle.owner() == holder and handles.reaches(handle) is some(value_id) {
+    identical(handles.get(holder, handle), handles.value(value_id))
+  }
+
+  claim holder.handle(handle.number).owner() == holder
 }
 
 // The claims above are written in terms of these definitions, which are never compiled.
@@ -377,6 +440,22 @@ spec fn HandleTable.keeps_lineage(self, before: HandleTable<T>) -> Bool {
   }
 }
 
+spec fn HandleTable.keeps_values(self, before: HandleTable<T>) -> Bool {
+  every value_id: ValueId<T> {
+    if @value(value_id) is some(now) and before.value(value_id) is some(was) { identical(now, was) }
+  }
+}
+
+// Whether the values that were stored or came in are just those that are stored now or went out.
+pub spec fn HandleTable.balances(
+  self,
+  before: HandleTable<T>,
+  came_in: [T],
+  went_out: [T],
+) -> Bool {
+  @values.balances(before.values, came_in, went_out)
+}
+
 // Whether a holder has one new handle, which has no descendants, and all the others reach what they
 // did.
 spec fn HandleTable.adds(
@@ -398,6 +477,7 @@ spec fn HandleTable.lacks(self, before: HandleTable<T>, ids: [Id]) -> Bool {
   @directory.has_holders_of(before.directory)
     and @directory.keeps_used(before.directory)
     and @lineage.agrees_with(before.lineage)
+    and @values.are_among(before.values, new: none)
     and every id: Id {
       if ids.has(id) {
         not @lineage.has(id)
