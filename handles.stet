@@ -424,7 +424,7 @@ pub spec fn HandleTable.is_dead(self, handle: Handle<T>) -> Bool {
   @directory.is_used(handle) and not @works(handle)
 }
 
-spec fn HandleTable.keeps_dead(self, before: HandleTable<T>) -> Bool {
+pub spec fn HandleTable.keeps_dead(self, before: HandleTable<T>) -> Bool {
   every handle: Handle<T> {
     if before.is_dead(handle) or (before.works(handle) and not @works(handle)) { @is_dead(handle) }
   }

@@ -1,0 +1,113 @@
+// Laws about whole runs of calls, which say what must never happen to a host. This file is only
+// here for its proofs, and the package's users can't import it.
+import ./handles { Handle, HandleTable, Holder, ValueId }
+
+// Any call that changes a table, by anyone, with any arguments.
+pub type Call =
+  | add_holder
+  | remove_holder(Holder<Int>)
+  | insert(Holder<Int>, Int)
+  | share(Holder<Int>, Handle<Int>, Holder<Int>)
+  | lend(Holder<Int>, Handle<Int>, Holder<Int>)
+  | transfer(Holder<Int>, Handle<Int>, Holder<Int>)
+  | close(Holder<Int>, Handle<Int>)
+  | recall(Holder<Int>, Handle<Int>)
+  | redirect(Holder<Int>, Handle<Int>, Int)
+  | overwrite(Holder<Int>, Handle<Int>, Int)
+
+fn make(edit numbers: HandleTable<Int>, call: Call) {
+  claim numbers.keeps_dead(old numbers)
+  claim every first: Handle<Int> {
+    if (old numbers).works(first) and is_root(old numbers, first) { is_root(numbers, first) }
+  }
+
+  claim every first: Handle<Int> {
+    if numbers.works(first) and (old numbers).works(first) and is_root(old numbers, first) {
+      numbers.reaches(first) == (old numbers).reaches(first)
+    }
+  }
+
+  claim every first: Handle<Int> {
+    if numbers.works(first)
+        and (old numbers).works(first)
+        and is_root(old numbers, first)
+        and controls(old numbers, first) {
+      controls(numbers, first)
+    }
+  }
+
+  match call {
+    :add_holder => _ = numbers.add_holder()
+    :remove_holder(holder) => _ = numbers.remove_holder(holder)
+    :insert(holder, value) => _ = numbers.insert(holder, value)
+    :share(holder, handle, to) => _ = numbers.copy(holder, handle, to)
+    :lend(holder, handle, to) => _ = numbers.lend(holder, handle, to)
+    :transfer(holder, handle, to) => _ = numbers.transfer(holder, handle, to)
+    :close(holder, handle) => _ = numbers.close(holder, handle)
+    :recall(holder, handle) => _ = numbers.recall(holder, handle)
+    :redirect(holder, handle, substitute) => _ = numbers.redirect(holder, handle, substitute)
+    :overwrite(holder, handle, new_value) => if edit numbers.get(holder, handle) is some(value) {
+      value = new_value
+    }
+  }
+}
+
+// A handle that a recall canceled gets nobody anything, whatever is done afterward.
+pub fn recall_then_call(
+  edit numbers: HandleTable<Int>,
+  giver: Holder<Int>,
+  source: Handle<Int>,
+  given: Handle<Int>,
+  calls: [Call],
+) {
+  proved require numbers.has(giver, source) and numbers.descends(given, source)
+  claim succeeds
+  claim every holder: Holder<Int> { numbers.get(holder, given) is none }
+
+  _ = numbers.recall(giver, source)
+  for call in calls {
+    invariant numbers.is_dead(given)
+
+    make(edit numbers, call) catch _ {}
+  }
+}
+
+// However a value has been passed around, recalling its first handle leaves nobody else with it.
+pub fn insert_call_then_recall(
+  edit numbers: HandleTable<Int>,
+  host: Holder<Int>,
+  value: Int,
+  calls: [Call],
+) -> ValueId<Int> {
+  claim if succeeds { numbers.holders_of(result).has(host) }
+  claim if succeeds {
+    every holder in numbers.holders_of(result) { holder == host }
+  }
+
+  first = numbers.insert(host, value)
+  value_id = numbers.value_id(host, first) else panic("a new handle works")
+  for call in calls {
+    invariant numbers.is_dead(first)
+      or (numbers.reaches(first) == value_id
+        and is_root(numbers, first)
+        and controls(numbers, first))
+
+    make(edit numbers, call) catch _ {}
+  }
+
+  _ = numbers.recall(host, first)
+  value_id
+}
+
+spec fn is_root(numbers: HandleTable<Int>, handle: Handle<Int>) -> Bool {
+  every other: Handle<Int> { not numbers.descends(handle, other) }
+}
+
+// Whether every other handle to this one's value descends from it.
+spec fn controls(numbers: HandleTable<Int>, handle: Handle<Int>) -> Bool {
+  every other: Handle<Int> {
+    other == handle
+      or numbers.reaches(other) != numbers.reaches(handle)
+      or numbers.descends(other, handle)
+  }
+}
