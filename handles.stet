@@ -6,6 +6,9 @@
 
 pub module
 
+// Plug-ins choose the calls and the numbers, and none of their choices may crash the host.
+must only panic explicitly
+
 import ./books/directory { Directory }
 import ./books/ids { Id, are_distinct }
 import ./books/lineage { Lineage }

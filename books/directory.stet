@@ -90,7 +90,11 @@ pub fn Directory.find(self, holder: Holder<T>, handle: Handle<T>) -> Id? {
   (try @accounts.get(holder)).ids.get(handle.number)
 }
 
-pub fn Directory.holder_of(self, id: Id) -> Holder<T> { @handles[id].holder }
+pub fn Directory.holder_of(self, id: Id) -> Holder<T> {
+  require @handles.has(id)
+
+  @handles[id].holder
+}
 
 // Returns a holder's working handles, in the order that it got them.
 pub fn Directory.handles_of(self, holder: Holder<T>) -> List<Handle<T>> {
@@ -133,13 +137,21 @@ pub fn Directory.add_holder(edit self) -> Holder<T> {
 
 // Removes a holder who has no handles left.
 pub fn Directory.remove_holder(edit self, holder: Holder<T>) {
-  require @has_holder(holder) and @accounts[holder].ids.is_empty()
+  require @has_holder(holder)
+  proved require every id: Id {
+    if @handle_of(id) is some(handle) { handle.owner() != holder }
+  }
+
   claim every other: Holder<T> {
     @has_holder(other) == (other != holder and (old self).has_holder(other))
   }
 
   claim every handle: Handle<T> { @id_of(handle) == (old self).id_of(handle) }
   claim every id: Id { @handle_of(id) == (old self).handle_of(id) }
+
+  prove every number, id in @accounts[holder].ids {
+    @id_of(holder.handle(number)) == id and @handle_of(id) == holder.handle(number)
+  }
 
   @accounts.swap_remove(holder)
 }

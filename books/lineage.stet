@@ -162,6 +162,7 @@ pub fn Lineage.descendants(self, id: Id) -> List<Id> {
   require @has(id)
   claim every other: Id { result.has(other) == (@has(other) and @descends(other, id)) }
   claim are_distinct(result)
+  claim terminates
 
   var branch: List<Id> = [id], done: Size = 0
   while done < branch.size {
@@ -175,6 +176,9 @@ pub fn Lineage.descendants(self, id: Id) -> List<Id> {
         == (other == id or (@parent_of(other) is some(above) and branch[..done].has(above)))
     }
 
+    decreases @nodes.size - done
+
+    proof pigeonhole(branch, member => member, @nodes.keys())
     parent = branch[done]
     prove every child: Id {
       @nodes[parent].children.has(child) == @has_child(parent, child)

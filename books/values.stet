@@ -75,7 +75,11 @@ pub fn Values.new() -> Values<T> {
 }
 
 // Returns the value that a handle reaches.
-pub fn Values.target(self, id: Id) -> ValueId<T> { @targets[id] }
+pub fn Values.target(self, id: Id) -> ValueId<T> {
+  require @targets.has(id)
+
+  @targets[id]
+}
 
 pub fn Values.get(self, value_id: ValueId<T>) -> edit T? { (try @entries.get(value_id)).value }
 
