@@ -380,11 +380,6 @@ fn HandleTable.remove(edit self, id: Id) -> T? {
 pub proof fn is_stored_while_reached<T: Owned>(handles: HandleTable<T>, value_id: ValueId<T>) {
   claim (handles.value(value_id) is not none)
     == any handle: Handle<T> { handles.reaches(handle) == value_id }
-
-  if handles.values.has(value_id) {
-    id = handles.values.first_reaching(value_id)
-    if handles.directory.handle_of(id) is some(handle) { prove handles.reaches(handle) == value_id }
-  }
 }
 
 // A handle gets its own holder the value that it reaches, and gets anyone else nothing.

@@ -38,14 +38,6 @@ spec fn Values.is_reached_by(self, value_id: ValueId<T>, id: Id) -> Bool {
   @entries.get(value_id) is some(entry) and entry.reached_by.has(id)
 }
 
-// One of the handles that reach a value.
-pub spec fn Values.first_reaching(self, value_id: ValueId<T>) -> Id {
-  require @has(value_id)
-  claim @target_of(result) == value_id
-
-  @entries[value_id].reached_by.key_at(0)
-}
-
 // How many of the stored values are just like this one.
 pub spec fn Values.count_of(self, value: T) -> Int {
   @entries.count((_, entry) => identical(entry.value, value))
