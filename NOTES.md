@@ -4,7 +4,7 @@
 - **Does a recall cancel the recalled handle too?** The spec's first line says that recalling one
   "also" cancels what's derived from it, and its rules say "exactly its descendants". We follow the
   rules: the giver recalls a handle of its own, and that handle keeps working until it's closed. A
-  redirect leaves it alone too.
+  redirect leaves it alone too. To take back just one of several copies, the giver makes it by `lend`.
 
 ## Rules that must always hold
 1. Recalling a handle cancels everything that was copied from it, directly or not, even if the
@@ -15,3 +15,19 @@
 5. Redirecting a handle sends exactly the handles that a recall would cancel to the substitute.
 6. The list of who can reach a value names everyone who can, and nobody else.
 7. A call that's refused changes nothing.
+
+## Other rules
+- Each holder's numbers count up from 1, whatever the others do, and are never reused. So two
+  holders can have the same number, for different handles.
+- A transfer gives the handle a new number, even if it goes to the holder who already has it.
+- A handle that's canceled, closed, made up or someone else's is refused in the same way, as
+  `:not_held`. That's checked before the recipient is.
+- A copy that's made after a redirect reaches what its source reaches. So a new copy of the giver's
+  handle gets the original, and a new copy of a redirected handle gets the substitute.
+- A redirect overrides earlier ones in its branch, and can't be undone. To restore access, recall
+  the branch and give a new copy.
+- A substitute that no handle ends up reaching is handed straight back.
+- A holder can recall or redirect a descendant whoever holds it, even if that's the host.
+- The `kept` handle of a loan is an ordinary handle, and keeps its value in the table.
+- Holders are listed in the order that they were added, values oldest first, and a holder's handles
+  in the order that it got them. Values that one call hands back come in no particular order.

@@ -1,3 +1,97 @@
 # handles
 
-A table of handles that can be copied from holder to holder, and recalled.
+A table of handles that can be copied onward from holder to holder, where recalling one cancels
+everything that was derived from it. Use it in a host that gives plug-ins access to documents,
+connections or anything else that it may want to take back.
+
+Add it to a project with `stet add DIR local/handles`, where DIR is this folder.
+
+```stet
+import local/handles { HandleTable }
+
+fn main() {
+  var documents = HandleTable<Text>.new()
+  host = documents.add_holder()
+  plugin = documents.add_holder()
+  helper = documents.add_holder()
+
+  // The host lends a document to the plug-in, which passes on a copy and closes its own.
+  payroll = documents.insert(host, "payroll")
+  loan = documents.lend(host, payroll, to: plugin)
+  passed_on = documents.copy(plugin, loan.given, to: helper)
+  _ = documents.close(plugin, loan.given)
+  Console.print(documents.get(helper, passed_on) else "canceled")  // payroll
+
+  // The host can still redirect that branch, or recall it.
+  for text in documents.redirect(host, loan.kept, "redacted") { dispose(text) }
+  Console.print(documents.get(helper, passed_on) else "canceled")  // redacted
+  for text in documents.recall(host, loan.kept) { dispose(text) }  // done with redacted
+  Console.print(documents.get(helper, passed_on) else "canceled")  // canceled
+
+  // The document comes back when its last handle goes.
+  if documents.close(host, loan.kept) is some(text) { dispose(text) }
+  if documents.close(host, payroll) is some(text) { dispose(text) }  // done with payroll
+}
+
+fn dispose(text: Str) { Console.print("done with {text}") }
+```
+
+demo/main.stet is a longer program, which also lists who can reach what.
+
+## Calls
+
+| Call | What it does |
+|-|-|
+| `add_holder()` | Adds a holder, who has no handles yet. |
+| `insert(holder, value)` | Stores a value, and gives the holder the first handle to it. |
+| `get(holder, handle)` | Returns the value, to read or change in place, or none. `has` just says which. |
+| `copy(holder, handle, to)` | Gives `to` a new handle, which descends from this one. |
+| `lend(holder, handle, to)` | The same, but the giver also keeps a handle that stands for just this branch, so that it can be recalled or redirected by itself. Close that one when the loan is over. |
+| `transfer(holder, handle, to)` | Moves a handle, along with the right to recall its copies. |
+| `close(holder, handle)` | Gives up one handle. Its copies keep working, and can still be recalled from above. |
+| `recall(holder, handle)` | Cancels the handle's descendants. The handle itself keeps working. |
+| `redirect(holder, handle, substitute)` | Makes the handle's descendants reach a new value. |
+| `remove_holder(holder)` | Closes all of a holder's handles, and forgets the holder. |
+| `value_id(holder, handle)`, `value_ids()` | Name the value that a handle reaches, or all the values. `value(id)` reads one. |
+| `holders_of(id)`, `handles_of(holder)` | List who can still reach a value, or what a holder has. |
+
+`close`, `recall`, `redirect` and `remove_holder` return the values that have lost their last handle.
+A change that's refused fails with a `Refusal`. For `insert` and `redirect` the failure is a
+`Rejected`, which also carries the value that you passed. Values may be of a `unique` type.
+
+## What the host has to do
+
+- **Keep the table, and say who is asking.** A call acts for the holder that you pass, so that must
+  be the real caller. If a plug-in can only pass numbers, send it `handle.number`, and turn what it
+  sends back into a handle with `plugin.handle(number)`. That only ever means one of its own.
+- **Use holders, handles and value ids only with the table that made them.** Mixing up tables of
+  different types doesn't compile, but two tables of the same type can't tell theirs apart.
+- **Set your own quota,** if you need one. The table doesn't limit how many handles a holder makes.
+
+A recall or a redirect takes time in proportion to its branch, and `remove_holder` to the holder's
+handles. A list is sorted each time it's asked for. The other calls take constant time on average.
+With a million handles, each one takes about 350 bytes, and about a microsecond to make and cancel.
+
+## What's proved
+
+- A recall cancels exactly the handle's descendants, and a redirect sends exactly those to the
+  substitute. Closing or transferring the handles in between makes no difference.
+- However a value has been passed around, recalling its first handle leaves nobody else with it.
+- A handle that has stopped working never works again.
+- A handle works only for its own holder, and a number only ever names a handle of the holder that
+  it's used with.
+- A value stays in the table for just as long as a handle reaches it, and the call that takes away
+  the last one hands it back. No value is lost or handed back twice.
+- The lists have exactly the right holders, handles and values in them.
+- A change is refused only for a handle that doesn't work for the caller, or a holder that isn't in
+  the table, and then it changes nothing.
+- None of the table's lookups can panic. That leaves out running out of room: memory, about four
+  billion handles at once, or 2^56 in all.
+
+The proofs are checked for a table of Int. The code is the same for any type, and never looks inside
+a value.
+
+These are only tested, mostly against a slow model: which reason a refusal gives, the order of the
+lists and that they have no repeats, how each holder's numbers count up, that an edit through `get`
+is seen through the other handles, and that closed handles don't pile up inside the table. The times
+and sizes above are measured, with test/scale.stet.

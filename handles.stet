@@ -6,7 +6,7 @@
 
 pub module
 
-// Plug-ins choose the calls and the numbers, and none of their choices may crash the host.
+// Plug-ins choose the calls and the numbers, so every lookup has to be proved safe.
 must only panic explicitly
 
 import ./books/directory { Directory }
@@ -57,15 +57,17 @@ pub unique type HandleTable<T: Owned> {
   claim every pub method except [get] { @keeps_dead(old self) }
   // Nothing that happens to other handles changes whether one descends from another.
   claim every pub method except [get] { @keeps_lineage(old self) }
-  // A value isn't changed or swapped for another while it's in the table.
+  // Only an edit through `get` changes a value while it's in the table.
   claim every pub method except [get] { @keeps_values(old self) }
   // No value comes or goes, except by the calls whose own claims account for it.
   claim every pub method except [get, remove_holder, insert, close, recall, redirect] {
     @balances(old self, came_in: [], went_out: [])
   }
+  // No holder comes or goes, except by the two calls for that.
   claim every pub method except [get, add_holder, remove_holder] {
     @directory.has_holders_of(old @directory)
   }
+  // A call that's refused changes nothing.
   claim every pub method except [get] {
     if fails { identical(self, old self) }
   }
@@ -375,6 +377,8 @@ fn HandleTable.remove(edit self, id: Id) -> T? {
   @values.detach(id)
 }
 
+// Laws
+
 // A value is in the table for just as long as some handle reaches it. So the call that takes away
 // its last handle takes it out, and by that call's `balances`, hands it back.
 pub proof fn is_stored_while_reached<T: Owned>(handles: HandleTable<T>, value_id: ValueId<T>) {
@@ -397,7 +401,7 @@ pub proof fn only_serves_its_holder<T: Owned>(
   claim holder.handle(handle.number).owner() == holder
 }
 
-// The claims above are written in terms of these definitions, which are never compiled.
+// Definitions that the claims are written in, which are never compiled
 
 // Whether a handle works for the holder that it was given to.
 pub spec fn HandleTable.works(self, handle: Handle<T>) -> Bool {

@@ -126,6 +126,8 @@ fn Lineage.prune(edit self, id: Id) {
 
   if parent is some(above) { @nodes[above].children.swap_remove(id) }
   @nodes.swap_remove(id)
+
+  // These steps spell out the new links, from which the claims on Lineage follow.
   spec before = old self
   prove every other: Id {
     @nodes.has(other) == (other != id and before.nodes.has(other))
