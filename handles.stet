@@ -6,11 +6,8 @@
 
 pub module
 
-// Plug-ins choose the calls and the numbers, so every lookup has to be proved safe.
-must only panic explicitly
-
 import ./books/directory { Directory }
-import ./books/ids { Id, are_distinct }
+import ./books/ids { Id }
 import ./books/lineage { Lineage }
 import ./books/values { Values }
 
@@ -164,6 +161,11 @@ pub fn HandleTable.remove_holder(edit self, holder: Holder<T>) -> List<T> fails 
 
   if not @has_holder(holder) { fail :unknown_holder }
   handed_back = @remove_all(@directory.ids_of(holder))
+  prove every id: Id {
+    if @directory.handle_of(id) is some(handle) { handle.owner() != holder }
+  }
+
+  proof directory.holds_nothing(@directory, holder)
   @directory.remove_holder(holder)
   handed_back
 }
@@ -349,9 +351,9 @@ pub fn HandleTable.redirect(
   @values.redirect(@lineage.descendants(id), substitute)
 }
 
-fn HandleTable.remove_all(edit self, ids: [Id]) -> List<T> {
-  proved require are_distinct(ids)
-  proved require every id in ids { @lineage.has(id) }
+// This is inline so that proofs know the ids to be live and distinct. A `proved require` for that
+// would have to be proved again by every program that imports the package.
+inline fn HandleTable.remove_all(edit self, ids: [Id]) -> List<T> {
   claim @lacks(old self, ids)
   claim @balances(old self, came_in: [], went_out: result)
 

@@ -1,5 +1,11 @@
 // Laws about whole runs of calls, which say what must never happen to a host. This file is only
 // here for its proofs, and the package's users can't import it.
+//
+// The claims about panics are here, and not in a `must only panic explicitly` line in handles.stet,
+// since the release of a program that imports the package can't prove that line, and would fail.
+import ./books/directory { Directory }
+import ./books/lineage { Lineage }
+import ./books/values { Values }
 import ./handles { Handle, HandleTable, Holder, ValueId }
 
 // Any call that changes a table, by anyone, with any arguments.
@@ -16,6 +22,8 @@ pub type Call =
   | overwrite(Holder<Int>, Handle<Int>, Int)
 
 fn make(edit numbers: HandleTable<Int>, call: Call) {
+  // The exceptions are the four functions that count, which panic after 2^56.
+  claim never panics except [Lineage.add, Values.add, Directory.add_holder, Directory.issue]
   claim numbers.keeps_dead(old numbers)
   claim every first: Handle<Int> {
     if (old numbers).works(first) and is_root(old numbers, first) { is_root(numbers, first) }
@@ -50,6 +58,20 @@ fn make(edit numbers: HandleTable<Int>, call: Call) {
       value = new_value
     }
   }
+}
+
+// No holder, handle or value id makes a read panic.
+pub fn read_all(
+  numbers: HandleTable<Int>,
+  holder: Holder<Int>,
+  handle: Handle<Int>,
+  value_id: ValueId<Int>,
+) {
+  claim never panics
+
+  _ = (numbers.has_holder(holder), numbers.has(holder, handle), numbers.handles_of(holder))
+  _ = (numbers.get(holder, handle), numbers.value_id(holder, handle))
+  _ = (numbers.value_ids(), numbers.value(value_id), numbers.holders_of(value_id))
 }
 
 // A handle that a recall canceled gets nobody anything, whatever is done afterward.

@@ -135,23 +135,20 @@ pub fn Directory.add_holder(edit self) -> Holder<T> {
   holder
 }
 
+// Whether a holder is in the directory, and has no handles.
+pub fn Directory.is_empty_handed(self, holder: Holder<T>) -> Bool {
+  @accounts.get(holder) is some(account) and account.ids.is_empty()
+}
+
 // Removes a holder who has no handles left.
 pub fn Directory.remove_holder(edit self, holder: Holder<T>) {
-  require @has_holder(holder)
-  proved require every id: Id {
-    if @handle_of(id) is some(handle) { handle.owner() != holder }
-  }
-
+  require @is_empty_handed(holder)
   claim every other: Holder<T> {
     @has_holder(other) == (other != holder and (old self).has_holder(other))
   }
 
   claim every handle: Handle<T> { @id_of(handle) == (old self).id_of(handle) }
   claim every id: Id { @handle_of(id) == (old self).handle_of(id) }
-
-  prove every number, id in @accounts[holder].ids {
-    @id_of(holder.handle(number)) == id and @handle_of(id) == holder.handle(number)
-  }
 
   @accounts.swap_remove(holder)
 }
@@ -194,4 +191,19 @@ pub fn Directory.withdraw(edit self, id: Id) {
   handle = @handles[id]
   @accounts[handle.holder].ids.swap_remove(handle.number)
   @handles.swap_remove(id)
+}
+
+// If no id leads to a holder, none of its numbers leads to an id.
+pub proof fn holds_nothing<T>(directory: Directory<T>, holder: Holder<T>) {
+  require directory.has_holder(holder)
+  require every id: Id {
+    if directory.handle_of(id) is some(handle) { handle.owner() != holder }
+  }
+
+  claim directory.is_empty_handed(holder)
+
+  prove every number, id in directory.accounts[holder].ids {
+    directory.id_of(holder.handle(number)) == id
+      and directory.handle_of(id) == holder.handle(number)
+  }
 }

@@ -1,6 +1,6 @@
 // The table's values, and which handles reach each. A value is kept only while one does.
 
-import ./ids { Id, are_distinct }
+import ./ids { Id }
 
 // Names one of a table's values, and is never reused. It isn't a handle, so it doesn't keep the
 // value in the table.
@@ -144,8 +144,6 @@ pub fn Values.detach(edit self, id: Id) -> T? {
 // Makes these handles reach a new value, and returns the values that are left with no handle.
 // That's the new value itself if there are no handles to move.
 pub fn Values.redirect(edit self, ids: [Id], take substitute: T) -> List<T> {
-  proved require are_distinct(ids)
-  proved require every id in ids { @targets.has(id) }
   claim every id: Id {
     if ids.has(id) {
       @target_of(id) is some(value_id)
