@@ -4,7 +4,8 @@
 - **Does a recall cancel the recalled handle too?** The spec's first line says that recalling one
   "also" cancels what's derived from it, and its rules say "exactly its descendants". We follow the
   rules: the giver recalls a handle of its own, and that handle keeps working until it's closed. A
-  redirect leaves it alone too. To take back just one of several copies, the giver makes it by `lend`.
+  redirect leaves it alone too. To take back just one of several copies, the giver makes it by
+  `lend`.
 
 ## Rules that must always hold
 1. Recalling a handle cancels everything that was copied from it, directly or not, even if the

@@ -55,8 +55,8 @@ demo/main.stet is a longer program, which also lists who can reach what.
 | `value_id(holder, handle)`, `value_ids()` | Name the value that a handle reaches, or all the values. `value(id)` reads one. |
 | `holders_of(id)`, `handles_of(holder)` | List who can still reach a value, or what a holder has. |
 
-`close`, `recall`, `redirect` and `remove_holder` return the values that have lost their last handle.
-A change that's refused fails with a `Refusal`. For `insert` and `redirect` the failure is a
+`close`, `recall`, `redirect` and `remove_holder` return the values that have lost their last
+handle. A change that's refused fails with a `Refusal`. For `insert` and `redirect` the failure is a
 `Rejected`, which also carries the value that you passed. Values may be of a `unique` type.
 
 ## What the host has to do
