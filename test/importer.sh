@@ -1,0 +1,35 @@
+#!/bin/sh
+# Does what a user would: adds the package to a new project, releases that, and runs it. Such a
+# release can fail when the package's own passes, since it doesn't assume the package's claims.
+set -eu
+
+package=$PWD
+work=$(mktemp -d)
+trap 'rm -rf "$work"' EXIT
+
+stet new "$work/app" tool empty > /dev/null
+cd "$work/app"
+stet add "$package" local/handles
+
+sed -n '/^```stet$/,/^```$/p' "$package/README.md" | sed '/^```/d' > src/main.stet
+mkdir src/every_call
+sed 's|^import handles |import local/handles |' "$package/tests/every_call.stet" \
+  > src/every_call/main.stet
+stet release
+
+# In the README's example, a comment at the end of a line is what that line prints.
+sed -n 's|.*[^ ]  // ||p' src/main.stet > "$work/promised"
+test -s "$work/promised"
+out/main > "$work/printed"
+diff -u "$work/promised" "$work/printed"
+
+out/every_call > "$work/printed"
+diff -u - "$work/printed" <<END
+true false
+[handle 1 of holder 2]
+value 1 is reached by [holder 1, holder 2]
+database (busy)
+hung up on replica
+hung up on database (busy)
+the table has no such holder
+END

@@ -1,0 +1,36 @@
+// Makes each of the package's calls, on values that can't be copied. test/importer.sh releases this
+// in a project of its own, since a release only checks the parts of a package that it reaches.
+import handles { HandleTable }
+
+unique type Connection { name: Text }
+
+fn main() {
+  var connections = HandleTable<Connection>.new()
+  host = connections.add_holder()
+  plugin = connections.add_holder()
+  first = connections.insert(host, Connection { name: "database" })
+  loan = connections.lend(host, first, to: plugin)
+  given = connections.copy(plugin, plugin.handle(loan.given.number), to: plugin)
+  moved = connections.transfer(plugin, given, to: host)
+  if edit connections.get(host, moved) is some(connection) { connection.name.add(" (busy)") }
+
+  Console.print("{connections.has_holder(plugin)} {connections.has(plugin, given)}")
+  Console.print("{connections.handles_of(plugin)}")
+  for value_id in connections.value_ids() {
+    Console.print("{value_id} is reached by {connections.holders_of(value_id)}")
+  }
+
+  if connections.value_id(host, moved) is some(value_id) {
+    Console.print(connections.value(value_id)?.name else "gone")
+  }
+
+  hang_up(connections.redirect(host, loan.kept, Connection { name: "replica" }))
+  hang_up(connections.recall(host, first))
+  hang_up(connections.remove_holder(plugin))
+  if take connections.close(host, first) is some(connection) { hang_up([connection]) }
+  _ = connections.insert(plugin, Connection { name: "cache" }) catch e { Console.print("{e}") }
+}
+
+fn hang_up(take connections: List<Connection>) {
+  for connection in connections { Console.print("hung up on {connection.name}") }
+}
