@@ -10,14 +10,16 @@
 ## Rules that must always hold
 1. Recalling a handle cancels everything that was copied from it, directly or not, even if the
    handles in between were closed or transferred. It cancels nothing else.
-2. A handle that was canceled, closed or transferred never works again.
-3. One holder's handles and numbers are useless to another.
+2. A handle that was canceled, closed or transferred never works again, in any table.
+3. One holder's handles and numbers are useless to another, in the same table or a different one.
 4. Each value is handed back exactly once, by the call that takes away its last handle.
 5. Redirecting a handle sends exactly the handles that a recall would cancel to the substitute.
 6. The list of who can reach a value names everyone who can, and nobody else.
 7. A call that's refused changes nothing.
 
 ## Other rules
+- Another table's holder is refused as `:unknown_holder`, and its handle as `:not_held`. Its value id
+  names nothing. Each table counts for itself, so the two may still print alike, as `holder 1`.
 - Each holder's numbers count up from 1, whatever the others do, and are never reused. So two
   holders can have the same number, for different handles.
 - A transfer gives the handle a new number, even if it goes to the holder who already has it.

@@ -4,7 +4,8 @@ A table of handles that can be copied onward from holder to holder, where recall
 everything that was derived from it. Use it in a host that gives plug-ins access to documents,
 connections or anything else that it may want to take back.
 
-Add it to a project with `stet add DIR local/handles`, where DIR is this folder.
+Add it to a project with `stet add DIR local/handles`, where DIR is this folder. Then write
+`may use Random` below its entry in package.stet, since each new table draws a random mark.
 
 ```stet
 import local/handles { HandleTable }
@@ -64,13 +65,14 @@ handle. A change that's refused fails with a `Refusal`. For `insert` and `redire
 - **Keep the table, and say who is asking.** A call acts for the holder that you pass, so that must
   be the real caller. If a plug-in can only pass numbers, send it `handle.number`, and turn what it
   sends back into a handle with `plugin.handle(number)`. That only ever means one of its own.
-- **Use holders, handles and value ids only with the table that made them.** Mixing up tables of
-  different types doesn't compile, but two tables of the same type can't tell theirs apart.
+- **Give tables real random numbers.** A table refuses another's holders, handles and value ids,
+  because they have the wrong mark. Two tables have the same mark by a chance of one in 2^63, or if
+  you provide `Random` yourself and it repeats, as two fakes with the same seed do.
 - **Set your own quota,** if you need one. The table doesn't limit how many handles a holder makes.
 
 A recall or a redirect takes time in proportion to its branch, and `remove_holder` to the holder's
 handles. A list is sorted each time it's asked for. The other calls take constant time on average.
-With a million handles, each one takes about 350 bytes, and about a microsecond to make and cancel.
+With a million handles, each one takes about 370 bytes, and about a microsecond to make and cancel.
 
 ## What's proved
 

@@ -6,8 +6,9 @@
 
 pub module
 
+import clock
 import ./books/directory { Directory }
-import ./books/ids { Id }
+import ./books/ids { Id, Mark }
 import ./books/lineage { Lineage }
 import ./books/values { Values }
 
@@ -69,10 +70,13 @@ pub unique type HandleTable<T: Owned> {
     if fails { identical(self, old self) }
   }
 
-pub fn HandleTable.new() -> HandleTable<T> {
+// Makes an empty table. It draws a random mark, by which it tells its own holders, handles and
+// value ids from another table's. A package has no state of its own in which to count its tables.
+pub fn HandleTable.new() -> HandleTable<T> uses Random {
   claim every handle: Handle<T> { not result.works(handle) }
 
-  HandleTable { directory: Directory.new(), values: Values.new(), lineage: Lineage.new() }
+  mark = Mark(clock.random_id(Int.max_value()))
+  HandleTable { directory: Directory.new(mark), values: Values.new(mark), lineage: Lineage.new() }
 }
 
 // Reading

@@ -266,6 +266,42 @@ test "a removed holder can't be given anything, and the giver loses nothing by t
   expect documents.handles_of(host) == [report] and documents.handles_of(plugin).is_empty()
 }
 
+test "a handle that was closed in one table gets nothing from another" {
+  var documents = HandleTable<Text>.new(), secrets = HandleTable<Text>.new()
+  Cast { host, report, .. } = set_up(edit documents)
+  _ = secrets.insert(secrets.add_holder(), "secret")
+  _ = documents.close(host, report)
+  expect secrets.get(host, report) is none
+}
+
+test "every call refuses another table's holders, handles and value ids" {
+  // The tables are built alike, so all of their numbers match.
+  var documents = HandleTable<Text>.new(), elsewhere = HandleTable<Text>.new()
+  ours = set_up(edit documents)
+  theirs = set_up(edit elsewhere)
+  (holder, handle) =
+    each((theirs.host, theirs.report), (theirs.host, ours.report), (ours.host, theirs.report))
+
+  expect documents.get(holder, handle) is none and documents.value_id(holder, handle) is none
+  expect documents.copy(holder, handle, to: ours.plugin) fails :not_held
+  expect documents.lend(holder, handle, to: ours.plugin) fails :not_held
+  expect documents.transfer(holder, handle, to: ours.plugin) fails :not_held
+  expect documents.close(holder, handle) fails :not_held
+  expect documents.recall(holder, handle) fails :not_held
+  expect documents.redirect(holder, handle, "forged") fails Rejected { reason: :not_held, .. }
+
+  expect not documents.has_holder(theirs.host) and documents.handles_of(theirs.host).is_empty()
+  expect documents.copy(ours.host, ours.report, to: theirs.plugin) fails :unknown_holder
+  expect documents.lend(ours.host, ours.report, to: theirs.plugin) fails :unknown_holder
+  expect documents.transfer(ours.host, ours.report, to: theirs.plugin) fails :unknown_holder
+  expect documents.insert(theirs.host, "memo") fails Rejected { reason: :unknown_holder, .. }
+  expect documents.remove_holder(theirs.host) fails :unknown_holder
+
+  their_id = try elsewhere.value_id(theirs.host, theirs.report)
+  expect documents.value(their_id) is none and documents.holders_of(their_id).is_empty()
+  expect documents.get(ours.host, ours.report) == "report"
+}
+
 unique type Connection { port_number: Int }
 
 test "a value that can't be copied comes back, even from an insert that's refused" {

@@ -1,10 +1,10 @@
 // Who holds each handle, and under which number.
 
-import ./ids { Id, are_distinct }
+import ./ids { Id, Mark, are_distinct }
 
 // Someone who can hold handles, such as a host, a plug-in or a helper. The T keeps it from being
-// used with a table of another type, but nothing ties it to one table, so use it only with its own.
-pub type Holder<T> { serial: Int }
+// used with a table of another type, and any other table refuses it because of its mark.
+pub type Holder<T> { mark: Mark, serial: Int }
 
 // One holder's number for a handle. Each holder's numbers count up from 1, so they tell it nothing
 // about what the others hold. The holder is recorded too, so that a handle which is presented by
@@ -29,12 +29,13 @@ pub fn Holder.handle(self, number: Int) -> Handle<T> { Handle { holder: self, nu
 type Account { last_number: Size = 0, ids: Map<Int, Id> = Map() }
 
 pub type Directory<T> {
+  pub readonly mark: Mark,
   accounts: Map<Holder<T>, Account> = Map(),
   handles: Map<Id, Handle<T>> = Map(),
   last_serial: Size = 0,
 }
   claim every holder: Holder<T> {
-    if @has_holder(holder) { holder.serial <= @last_serial }
+    if @has_holder(holder) { holder.mark == @mark and holder.serial <= @last_serial }
   }
   // Each id has one handle, and each handle one id.
   claim every handle: Handle<T> {
@@ -73,11 +74,11 @@ pub spec fn Directory.has_holders_of(self, before: Directory<T>) -> Bool {
   every holder: Holder<T> { @has_holder(holder) == before.has_holder(holder) }
 }
 
-pub fn Directory.new() -> Directory<T> {
+pub fn Directory.new(mark: Mark) -> Directory<T> {
   claim every holder: Holder<T> { not result.has_holder(holder) }
   claim every id: Id { result.handle_of(id) is none }
 
-  Directory {}
+  Directory { mark }
 }
 
 pub fn Directory.has_holder(self, holder: Holder<T>) -> Bool { @accounts.has(holder) }
@@ -130,7 +131,7 @@ pub fn Directory.add_holder(edit self) -> Holder<T> {
   claim every id: Id { @handle_of(id) == (old self).handle_of(id) }
 
   @last_serial += 1
-  holder = Holder<T> { serial: @last_serial }
+  holder = Holder<T> { mark: @mark, serial: @last_serial }
   @accounts[holder] = Account {}
   holder
 }

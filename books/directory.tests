@@ -1,5 +1,5 @@
 test "each holder counts its own numbers, and can't use another's handle" {
-  var directory = Directory<Text>.new()
+  var directory = Directory<Text>.new(Mark(0))
   ann = directory.add_holder()
   bo = directory.add_holder()
   anns = directory.issue(Id(10), ann)
@@ -11,7 +11,7 @@ test "each holder counts its own numbers, and can't use another's handle" {
 }
 
 test "a withdrawn number isn't given out again" {
-  var directory = Directory<Text>.new()
+  var directory = Directory<Text>.new(Mark(0))
   ann = directory.add_holder()
   first = directory.issue(Id(10), ann)
   directory.withdraw(Id(10))
@@ -20,11 +20,11 @@ test "a withdrawn number isn't given out again" {
 }
 
 test "a holder's handles are listed in the order that it got them" {
-  var directory = Directory<Text>.new()
+  var directory = Directory<Text>.new(Mark(0))
   ann = directory.add_holder()
   for n in 1..=4 { _ = directory.issue(Id(n), ann) }
   directory.withdraw(Id(1))
   expect directory.handles_of(ann).map(handle => handle.number) == [2, 3, 4]
 }
 
-expect "{Holder<Text> { serial: 2 }.handle(7)}" == "handle 7 of holder 2"
+expect "{Holder<Text> { mark: Mark(9), serial: 2 }.handle(7)}" == "handle 7 of holder 2"

@@ -1,10 +1,10 @@
 // The table's values, and which handles reach each. A value is kept only while one does.
 
-import ./ids { Id }
+import ./ids { Id, Mark }
 
 // Names one of a table's values, and is never reused. It isn't a handle, so it doesn't keep the
 // value in the table.
-pub type ValueId<T> { serial: Int }
+pub type ValueId<T> { mark: Mark, serial: Int }
 
 ValueId is Ordered
 
@@ -15,12 +15,13 @@ ValueId<T> is Shown {
 type Entry<T: Owned> { value: T, reached_by: Set<Id> }
 
 pub type Values<T: Owned> {
+  pub readonly mark: Mark,
   entries: Map<ValueId<T>, Entry<T>>,
   targets: Map<Id, ValueId<T>>,
   last_serial: Size,
 }
   claim every value_id: ValueId<T> {
-    if @has(value_id) { value_id.serial <= @last_serial }
+    if @has(value_id) { value_id.mark == @mark and value_id.serial <= @last_serial }
   }
   // A value knows exactly the handles that reach it, and has at least one.
   claim every id: Id {
@@ -59,11 +60,11 @@ pub spec fn Values.balances(self, before: Values<T>, came_in: [T], went_out: [T]
   }
 }
 
-pub fn Values.new() -> Values<T> {
+pub fn Values.new(mark: Mark) -> Values<T> {
   claim every id: Id { result.target_of(id) is none }
   claim every value: T { result.count_of(value) == 0 }
 
-  Values { entries: Map(), targets: Map(), last_serial: 0 }
+  Values { mark, entries: Map(), targets: Map(), last_serial: 0 }
 }
 
 // Returns the value that a handle reaches.
@@ -102,7 +103,7 @@ pub fn Values.add(edit self, id: Id, take value: T) -> ValueId<T> {
   claim @balances(old self, came_in: [old value], went_out: [])
 
   @last_serial += 1
-  value_id = ValueId<T> { serial: @last_serial }
+  value_id = ValueId<T> { mark: @mark, serial: @last_serial }
   _ = @entries.put(value_id, Entry { value, reached_by: Set.of([id]) })
   @targets[id] = value_id
   value_id

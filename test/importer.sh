@@ -9,7 +9,10 @@ trap 'rm -rf "$work"' EXIT
 
 stet new "$work/app" tool empty > /dev/null
 cd "$work/app"
-stet add "$package" local/handles
+
+# `add` exits with 3 to ask for a grant, and the one that the README gives has to be enough.
+stet add "$package" local/handles || test $? = 3
+sed -n 's/.*`\(may use [^`]*\)`.*/  \1/p' "$package/README.md" >> package.stet
 
 sed -n '/^```stet$/,/^```$/p' "$package/README.md" | sed '/^```/d' > src/main.stet
 mkdir src/every_call
