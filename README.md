@@ -82,6 +82,8 @@ With a million handles, each one takes about 370 bytes, and about a microsecond 
 - A handle that has stopped working never works again.
 - A handle works only for its own holder, and a number only ever names a handle of the holder that
   it's used with.
+- A table never accepts a holder, a handle or a value id from a table with another mark. That two
+  tables get different marks is up to chance, and is only tested.
 - A value stays in the table for just as long as a handle reaches it, and the call that takes away
   the last one hands it back. No value is lost or handed back twice.
 - The lists have exactly the right holders, handles and values in them.

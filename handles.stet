@@ -51,6 +51,9 @@ pub unique type HandleTable<T: Owned> {
   // The three books have the same handles.
   claim every id: Id { @lineage.has(id) == (@directory.handle_of(id) is not none) }
   claim every id: Id { @lineage.has(id) == (@values.target_of(id) is not none) }
+  // A table has one mark, which never changes.
+  claim @directory.mark == @values.mark
+  claim every pub method except [get] { @has_mark_of(old self) }
   // A handle that stops working never works again.
   claim every pub method except [get] { @keeps_dead(old self) }
   // Nothing that happens to other handles changes whether one descends from another.
@@ -409,6 +412,10 @@ pub proof fn only_serves_its_holder<T: Owned>(
 
 // Definitions that the claims are written in, which are never compiled
 
+pub spec fn HandleTable.has_mark_of(self, other: HandleTable<T>) -> Bool {
+  @directory.mark == other.directory.mark
+}
+
 // Whether a handle works for the holder that it was given to.
 pub spec fn HandleTable.works(self, handle: Handle<T>) -> Bool {
   @directory.id_of(handle) is not none
@@ -482,7 +489,8 @@ spec fn HandleTable.adds(
 
 // Whether these ids have been removed, and the other handles are as they were.
 spec fn HandleTable.lacks(self, before: HandleTable<T>, ids: [Id]) -> Bool {
-  @directory.has_holders_of(before.directory)
+  @has_mark_of(before)
+    and @directory.has_holders_of(before.directory)
     and @directory.keeps_used(before.directory)
     and @lineage.agrees_with(before.lineage)
     and @values.are_among(before.values, new: none)

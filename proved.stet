@@ -24,6 +24,7 @@ pub type Call =
 fn make(edit numbers: HandleTable<Int>, call: Call) {
   // The exceptions are the four functions that count, which panic after 2^56.
   claim never panics except [Lineage.add, Values.add, Directory.add_holder, Directory.issue]
+  claim numbers.has_mark_of(old numbers)
   claim numbers.keeps_dead(old numbers)
   claim every first: Handle<Int> {
     if (old numbers).works(first) and is_root(old numbers, first) { is_root(numbers, first) }
@@ -119,6 +120,38 @@ pub fn insert_call_then_recall(
 
   _ = numbers.recall(host, first)
   value_id
+}
+
+// What one table gave out gets nobody anything from a table with another mark, whatever is done to
+// that one. The arguments are plain values, so it doesn't matter what becomes of their own table.
+pub fn mix_up_tables(
+  edit ours: HandleTable<Int>,
+  theirs: HandleTable<Int>,
+  holder: Holder<Int>,
+  handle: Handle<Int>,
+  value_id: ValueId<Int>,
+  calls: [Call],
+) {
+  proved require not ours.has_mark_of(theirs)
+  claim if theirs.has_holder(holder) {
+    not ours.has_holder(holder) and every own: Handle<Int> { ours.get(holder, own) is none }
+  }
+
+  claim if theirs.works(handle) {
+    every caller: Holder<Int> {
+      not ours.has(caller, handle) and ours.get(caller, handle) is none
+    }
+  }
+
+  claim if theirs.value(value_id) is not none {
+    ours.value(value_id) is none and ours.holders_of(value_id).is_empty()
+  }
+
+  for call in calls {
+    invariant ours.has_mark_of(old ours)
+
+    make(edit ours, call) catch _ {}
+  }
 }
 
 spec fn is_root(numbers: HandleTable<Int>, handle: Handle<Int>) -> Bool {

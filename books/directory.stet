@@ -46,6 +46,7 @@ pub type Directory<T> {
   }
   // Nothing makes a number available again.
   claim every method { @keeps_used(old self) }
+  claim every method { @mark == old @mark }
 
 pub spec fn Handle.owner(self) -> Holder<T> { @holder }
 
@@ -75,6 +76,7 @@ pub spec fn Directory.has_holders_of(self, before: Directory<T>) -> Bool {
 }
 
 pub fn Directory.new(mark: Mark) -> Directory<T> {
+  claim result.mark == mark
   claim every holder: Holder<T> { not result.has_holder(holder) }
   claim every id: Id { result.handle_of(id) is none }
 

@@ -30,6 +30,7 @@ pub type Values<T: Owned> {
   claim every value_id: ValueId<T> {
     if @entries.get(value_id) is some(entry) { not entry.reached_by.is_empty() }
   }
+  claim every method except [get] { @mark == old @mark }
 
 pub spec fn Values.has(self, value_id: ValueId<T>) -> Bool { @entries.has(value_id) }
 
@@ -61,6 +62,7 @@ pub spec fn Values.balances(self, before: Values<T>, came_in: [T], went_out: [T]
 }
 
 pub fn Values.new(mark: Mark) -> Values<T> {
+  claim result.mark == mark
   claim every id: Id { result.target_of(id) is none }
   claim every value: T { result.count_of(value) == 0 }
 
@@ -167,6 +169,7 @@ pub fn Values.redirect(edit self, ids: [Id], take substitute: T) -> List<T> {
     }
 
     invariant @are_among(old self, new: none) and @last_serial == old @last_serial
+    invariant @mark == old @mark
     invariant @balances(old self, came_in: [], went_out: handed_back)
 
     if @detach(id) is some(value) { handed_back.push(value) }
@@ -187,6 +190,7 @@ pub fn Values.redirect(edit self, ids: [Id], take substitute: T) -> List<T> {
 
     invariant @are_among(old self, new: value_id)
       and identical(@get(value_id), some(old substitute))
+    invariant @mark == old @mark
     invariant @balances(old self, came_in: [old substitute], went_out: handed_back)
 
     @attach(ids[done], value_id)
