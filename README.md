@@ -86,6 +86,7 @@ With a million handles, each one takes about 370 bytes, and about a microsecond 
   tables get different marks is up to chance, and is only tested.
 - A value stays in the table for just as long as a handle reaches it, and the call that takes away
   the last one hands it back. No value is lost or handed back twice.
+- The id of a value that was handed back never names a later value.
 - The lists have exactly the right holders, handles and values in them.
 - A change is refused only for a handle that doesn't work for the caller, or a holder that isn't in
   the table, and then it changes nothing.

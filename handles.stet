@@ -56,6 +56,8 @@ pub unique type HandleTable<T: Owned> {
   claim every pub method except [get] { @has_mark_of(old self) }
   // A handle that stops working never works again.
   claim every pub method except [get] { @keeps_dead(old self) }
+  // The id of a value that has been handed back never names another.
+  claim every pub method except [get] { @keeps_retired(old self) }
   // Nothing that happens to other handles changes whether one descends from another.
   claim every pub method except [get] { @keeps_lineage(old self) }
   // Only an edit through `get` changes a value while it's in the table.
@@ -445,6 +447,15 @@ pub spec fn HandleTable.keeps_dead(self, before: HandleTable<T>) -> Bool {
   }
 }
 
+// Whether an id names no value, and has been used up.
+pub spec fn HandleTable.is_retired(self, value_id: ValueId<T>) -> Bool {
+  @values.is_retired(value_id)
+}
+
+pub spec fn HandleTable.keeps_retired(self, before: HandleTable<T>) -> Bool {
+  @values.keeps_retired(before.values)
+}
+
 spec fn HandleTable.keeps_lineage(self, before: HandleTable<T>) -> Bool {
   every handle: Handle<T> {
     every other: Handle<T> {
@@ -494,6 +505,7 @@ spec fn HandleTable.lacks(self, before: HandleTable<T>, ids: [Id]) -> Bool {
     and @directory.keeps_used(before.directory)
     and @lineage.agrees_with(before.lineage)
     and @values.are_among(before.values, new: none)
+    and @keeps_retired(before)
     and every id: Id {
       if ids.has(id) {
         not @lineage.has(id)

@@ -113,6 +113,16 @@ test "a value that has been handed back isn't listed" {
   expect documents.value(report_id) is none and documents.holders_of(report_id).is_empty()
 }
 
+test "a substitute doesn't take over the id of the value that it displaces" {
+  var documents = HandleTable<Text>.new()
+  Cast { host, plugin, report, .. } = set_up(edit documents)
+  given = documents.copy(host, report, to: plugin)
+  _ = documents.redirect(host, report, "summary")
+  summary_id = try documents.value_id(plugin, given)
+  expect documents.redirect(host, report, "redacted") == ["summary"]
+  expect documents.value(summary_id) is none and documents.holders_of(summary_id).is_empty()
+}
+
 test "a recall cancels the copies and their copies, but not the handle itself" {
   var documents = HandleTable<Text>.new()
   Cast { host, plugin, helper, report, .. } = set_up(edit documents)

@@ -26,6 +26,7 @@ fn make(edit numbers: HandleTable<Int>, call: Call) {
   claim never panics except [Lineage.add, Values.add, Directory.add_holder, Directory.issue]
   claim numbers.has_mark_of(old numbers)
   claim numbers.keeps_dead(old numbers)
+  claim numbers.keeps_retired(old numbers)
   claim every first: Handle<Int> {
     if (old numbers).works(first) and is_root(old numbers, first) { is_root(numbers, first) }
   }
@@ -120,6 +121,36 @@ pub fn insert_call_then_recall(
 
   _ = numbers.recall(host, first)
   value_id
+}
+
+// A host may keep a value's id. Once the value has gone, the id names nothing and no handle leads
+// to it, whatever is done afterward. Returns whether the value had gone after the earlier calls.
+pub fn keep_value_id(
+  edit numbers: HandleTable<Int>,
+  value_id: ValueId<Int>,
+  earlier: [Call],
+  later: [Call],
+) -> Bool {
+  proved require numbers.value(value_id) is not none
+  claim if result {
+    numbers.value(value_id) is none
+      and every handle: Handle<Int> { numbers.reaches(handle) != value_id }
+  }
+
+  for call in earlier {
+    invariant numbers.value(value_id) is not none or numbers.is_retired(value_id)
+
+    make(edit numbers, call) catch _ {}
+  }
+
+  had_gone = numbers.value(value_id) is none
+  for call in later {
+    invariant if had_gone { numbers.is_retired(value_id) }
+
+    make(edit numbers, call) catch _ {}
+  }
+
+  had_gone
 }
 
 // What one table gave out gets nobody anything from a table with another mark, whatever is done to

@@ -31,6 +31,8 @@ pub type Values<T: Owned> {
     if @entries.get(value_id) is some(entry) { not entry.reached_by.is_empty() }
   }
   claim every method except [get] { @mark == old @mark }
+  // Nothing gives a value an id that has been used before.
+  claim every method except [get] { @keeps_retired(old self) }
 
 pub spec fn Values.has(self, value_id: ValueId<T>) -> Bool { @entries.has(value_id) }
 
@@ -38,6 +40,19 @@ pub spec fn Values.target_of(self, id: Id) -> ValueId<T>? { @targets.get(id) }
 
 spec fn Values.is_reached_by(self, value_id: ValueId<T>, id: Id) -> Bool {
   @entries.get(value_id) is some(entry) and entry.reached_by.has(id)
+}
+
+// Whether an id names no value, and has been used up.
+pub spec fn Values.is_retired(self, value_id: ValueId<T>) -> Bool {
+  value_id.serial <= @last_serial and not @has(value_id)
+}
+
+pub spec fn Values.keeps_retired(self, before: Values<T>) -> Bool {
+  every value_id: ValueId<T> {
+    if before.is_retired(value_id) or (before.has(value_id) and not @has(value_id)) {
+      @is_retired(value_id)
+    }
+  }
 }
 
 // How many of the stored values are just like this one.
@@ -169,7 +184,7 @@ pub fn Values.redirect(edit self, ids: [Id], take substitute: T) -> List<T> {
     }
 
     invariant @are_among(old self, new: none) and @last_serial == old @last_serial
-    invariant @mark == old @mark
+    invariant @mark == old @mark and @keeps_retired(old self)
     invariant @balances(old self, came_in: [], went_out: handed_back)
 
     if @detach(id) is some(value) { handed_back.push(value) }
@@ -190,7 +205,7 @@ pub fn Values.redirect(edit self, ids: [Id], take substitute: T) -> List<T> {
 
     invariant @are_among(old self, new: value_id)
       and identical(@get(value_id), some(old substitute))
-    invariant @mark == old @mark
+    invariant @mark == old @mark and @keeps_retired(old self)
     invariant @balances(old self, came_in: [old substitute], went_out: handed_back)
 
     @attach(ids[done], value_id)
