@@ -90,8 +90,8 @@ With a million handles, each one takes about 370 bytes, and about a microsecond 
 - The lists have exactly the right holders, handles and values in them.
 - A change is refused only for a handle that doesn't work for the caller, or a holder that isn't in
   the table, and then it changes nothing.
-- No call panics, apart from in the four small functions that add a holder, a value or a handle.
-  Those count what they add, and the counts have room for 2^56. Running out of memory isn't covered.
+- No call panics, unless one of the table's counts of holders, values or handles has reached 2^56.
+  Running out of memory isn't covered.
 
 The proofs are checked for a table of Int. The code is the same for any type, and never looks inside
 a value.

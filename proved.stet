@@ -3,9 +3,7 @@
 //
 // The claims about panics are here, and not in a `must only panic explicitly` line in handles.stet,
 // since the release of a program that imports the package can't prove that line, and would fail.
-import ./books/directory { Directory }
-import ./books/lineage { Lineage }
-import ./books/values { Values }
+import ./books/ids { next_count }
 import ./handles { Handle, HandleTable, Holder, ValueId }
 
 // Any call that changes a table, by anyone, with any arguments.
@@ -22,8 +20,7 @@ pub type Call =
   | overwrite(Holder<Int>, Handle<Int>, Int)
 
 fn make(edit numbers: HandleTable<Int>, call: Call) {
-  // The exceptions are the four functions that count, which panic after 2^56.
-  claim never panics except [Lineage.add, Values.add, Directory.add_holder, Directory.issue]
+  claim never panics except [next_count]
   claim numbers.has_mark_of(old numbers)
   claim numbers.keeps_dead(old numbers)
   claim numbers.keeps_retired(old numbers)
@@ -62,17 +59,35 @@ fn make(edit numbers: HandleTable<Int>, call: Call) {
   }
 }
 
-// No holder, handle or value id makes a read panic.
+// The one function that `make` lets off doesn't panic until a count has reached 2^56.
+pub fn count_with_room(count: Size) -> Size {
+  require count < 1 << 56
+  claim never panics
+
+  next_count(count)
+}
+
+// Making a table doesn't panic, and it starts with nothing in it.
+pub fn start() -> HandleTable<Int> {
+  claim never panics
+  claim every holder: Holder<Int> { not result.has_holder(holder) }
+  claim result.value_ids().is_empty()
+
+  HandleTable.new()
+}
+
+// No holder, handle, value id or number makes a read panic.
 pub fn read_all(
   numbers: HandleTable<Int>,
   holder: Holder<Int>,
   handle: Handle<Int>,
   value_id: ValueId<Int>,
+  number: Int,
 ) {
   claim never panics
 
   _ = (numbers.has_holder(holder), numbers.has(holder, handle), numbers.handles_of(holder))
-  _ = (numbers.get(holder, handle), numbers.value_id(holder, handle))
+  _ = (numbers.get(holder, handle), numbers.value_id(holder, handle), holder.handle(number))
   _ = (numbers.value_ids(), numbers.value(value_id), numbers.holders_of(value_id))
 }
 

@@ -1,6 +1,6 @@
 // Who holds each handle, and under which number.
 
-import ./ids { Id, Mark, are_distinct }
+import ./ids { Id, Mark, are_distinct, next_count }
 
 // Someone who can hold handles, such as a host, a plug-in or a helper. The T keeps it from being
 // used with a table of another type, and any other table refuses it because of its mark.
@@ -132,7 +132,7 @@ pub fn Directory.add_holder(edit self) -> Holder<T> {
   claim every handle: Handle<T> { @id_of(handle) == (old self).id_of(handle) }
   claim every id: Id { @handle_of(id) == (old self).handle_of(id) }
 
-  @last_serial += 1
+  @last_serial = next_count(@last_serial)
   holder = Holder<T> { mark: @mark, serial: @last_serial }
   @accounts[holder] = Account {}
   holder
@@ -171,7 +171,7 @@ pub fn Directory.issue(edit self, id: Id, holder: Holder<T>) -> Handle<T> {
   claim @has_holders_of(old self)
 
   edit account = @accounts[holder]
-  account.last_number += 1
+  account.last_number = next_count(account.last_number)
   handle = holder.handle(account.last_number)
   account.ids[handle.number] = id
   @handles[id] = handle

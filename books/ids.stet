@@ -6,6 +6,14 @@ pub type Id = distinct Int
 // out.
 pub type Mark = distinct Int
 
+// Adds one to a count of holders, values or handles. Starting again from 0 would reuse a number, so
+// a count that's full panics. That's the only panic that the claims in proved.stet allow.
+pub fn next_count(count: Size) -> Size {
+  claim result == count + 1
+
+  Size.of(count + 1) else panic("a handle table has used up all 2^56 of its numbers")
+}
+
 pub spec fn are_distinct(ids: [Id]) -> Bool {
   every j in 0..ids.size {
     every i in 0..j { ids[i] != ids[j] }

@@ -5,7 +5,7 @@
 // there are handles. This way it takes constant time, and there are still fewer leftover nodes than
 // working handles.
 
-import ./ids { Id, are_distinct }
+import ./ids { Id, are_distinct, next_count }
 
 type Node {
   parent: Id?,
@@ -87,7 +87,7 @@ pub fn Lineage.add(edit self, source: Id?) -> Id {
     SpecSet<Id>()
   }
 
-  @last_id += 1
+  @last_id = next_count(@last_id)
   id = Id(@last_id)
   @nodes[id] = Node { parent: source, ancestors: proof_only(ancestors) }
   if source is some(parent) { @nodes[parent].children.add(id) }

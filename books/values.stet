@@ -1,6 +1,6 @@
 // The table's values, and which handles reach each. A value is kept only while one does.
 
-import ./ids { Id, Mark }
+import ./ids { Id, Mark, next_count }
 
 // Names one of a table's values, and is never reused. It isn't a handle, so it doesn't keep the
 // value in the table.
@@ -119,7 +119,7 @@ pub fn Values.add(edit self, id: Id, take value: T) -> ValueId<T> {
   claim @are_among(old self, new: result)
   claim @balances(old self, came_in: [old value], went_out: [])
 
-  @last_serial += 1
+  @last_serial = next_count(@last_serial)
   value_id = ValueId<T> { mark: @mark, serial: @last_serial }
   _ = @entries.put(value_id, Entry { value, reached_by: Set.of([id]) })
   @targets[id] = value_id
