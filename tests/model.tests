@@ -114,9 +114,16 @@ fn Model.run(edit self, step: Step, new_value: Int) -> Outcome {
   Outcome { refusal, made: made.map(at => (@records[at].holder, @records[at].number)), handed_back }
 }
 
-data Real { numbers: HandleTable<Int>, holders: List<Holder<Int>> = [] }
+port Shredder {
+  shred(number: Int)
+}
 
-fn Real.made(self, handles: [Handle<Int>]) -> Outcome {
+// The real table holds these, which can't be copied, and which report when they're dropped.
+unique type Ticket { number: Int } cleanup Shredder.shred(number)
+
+data Real { tickets: HandleTable<Ticket>, holders: List<Holder<Ticket>> = [] }
+
+fn Real.made(self, handles: [Handle<Ticket>]) -> Outcome {
   made = handles.map(handle => {
     who = @holders.find_where(holder => holder.handle(handle.number) == handle)
     (who else panic("a handle belongs to a holder"), handle.number)
@@ -125,7 +132,9 @@ fn Real.made(self, handles: [Handle<Int>]) -> Outcome {
   Outcome { made }
 }
 
-fn returned(values: [Int]) -> Outcome { Outcome { handed_back: values.sorted() } }
+fn returned(tickets: [Ticket]) -> Outcome {
+  Outcome { handed_back: tickets.map(ticket => ticket.number).sorted() }
+}
 
 fn Real.call(edit self, step: Step, new_value: Int) -> Outcome {
   caller = @holders[step.caller]
@@ -133,24 +142,24 @@ fn Real.call(edit self, step: Step, new_value: Int) -> Outcome {
   to = @holders[step.to]
   match step.action {
     :add_holder => {
-      @holders.push(@numbers.add_holder())
+      @holders.push(@tickets.add_holder())
       Outcome {}
     }
-    :remove_holder => returned(@numbers.remove_holder(caller))
-    :insert => @made([@numbers.insert(caller, new_value)])
-    :share => @made([@numbers.copy(caller, handle, to)])
+    :remove_holder => returned(@tickets.remove_holder(caller))
+    :insert => @made([@tickets.insert(caller, Ticket { number: new_value })])
+    :share => @made([@tickets.copy(caller, handle, to)])
     :lend => {
-      Loan { kept, given } = @numbers.lend(caller, handle, to)
+      Loan { kept, given } = @tickets.lend(caller, handle, to)
       @made([kept, given])
     }
-    :transfer => @made([@numbers.transfer(caller, handle, to)])
-    :close => if @numbers.close(caller, handle) is some(value) {
-      returned([value])
+    :transfer => @made([@tickets.transfer(caller, handle, to)])
+    :close => if @tickets.close(caller, handle) is some(ticket) {
+      Outcome { handed_back: [ticket.number] }
     } else {
       Outcome {}
     }
-    :recall => returned(@numbers.recall(caller, handle))
-    :redirect => returned(@numbers.redirect(caller, handle, new_value))
+    :recall => returned(@tickets.recall(caller, handle))
+    :redirect => returned(@tickets.redirect(caller, handle, Ticket { number: new_value }))
   }
 }
 
@@ -158,7 +167,10 @@ fn Real.run(edit self, step: Step, new_value: Int) -> Outcome {
   @call(step, new_value) catch e {
     match e {
       Refusal(refusal) => Outcome { refusal }
-      Rejected(rejected) => Outcome { refusal: rejected.reason, handed_back: [rejected.value] }
+      Rejected(rejected) => Outcome {
+        refusal: rejected.reason,
+        handed_back: [rejected.value.number],
+      }
     }
   }
 }
@@ -166,23 +178,23 @@ fn Real.run(edit self, step: Step, new_value: Int) -> Outcome {
 // Tries every number that each holder has ever had, and reads every list.
 fn expect_same_state(real: Real, model: Model) {
   for who, holder in real.holders {
-    var working = List<Handle<Int>>()
+    var working = List<Handle<Ticket>>()
     for number in 0..=model.members[who].last_number + 1 {
       expected = model.find(who, number).map(at => model.records[at].value)
-      expect real.numbers.get(holder, holder.handle(number)) == expected
+      expect real.tickets.get(holder, holder.handle(number))?.number == expected
       if expected is not none { working.push(holder.handle(number)) }
     }
 
-    expect real.numbers.handles_of(holder) == working
-    expect real.numbers.has_holder(holder) == model.members[who].is_present
+    expect real.tickets.handles_of(holder) == working
+    expect real.tickets.has_holder(holder) == model.members[who].is_present
   }
 
-  value_ids = real.numbers.value_ids()
+  value_ids = real.tickets.value_ids()
   expect value_ids.size == model.unreturned.size
   for at, value in model.unreturned {
     holders = model.records.filter(r => r.works and r.value == value).map(r => r.holder)
-    expect real.numbers.value(value_ids[at]) == value
-    expect real.numbers.holders_of(value_ids[at])
+    expect real.tickets.value(value_ids[at])?.number == value
+    expect real.tickets.holders_of(value_ids[at])
       == Set.of(holders).keys().sorted().map(who => real.holders[who])
   }
 }
@@ -214,16 +226,22 @@ fn draw_step(edit rng: random.Rng, model: Model) -> Step {
 }
 
 test "the table agrees with a model that forgets nothing" (seed: u64) {
-  var rng = random.new(seed), real = Real { numbers: HandleTable.new() }, model = Model {}
+  var rng = random.new(seed), real = Real { tickets: HandleTable.new() }, model = Model {}
   for _ in 0..5 {
-    real.holders.push(real.numbers.add_holder())
+    real.holders.push(real.tickets.add_holder())
     model.members.push(Member {})
   }
 
   // Each step has its own number to store, so a value that comes back twice or never is noticed.
+  var handed_back = List<Int>()
   for new_value in 0..150 {
     step = draw_step(edit rng, model)
-    expect real.run(step, new_value) == model.run(step, new_value)
+    outcome = model.run(step, new_value)
+    expect real.run(step, new_value) == outcome
     expect_same_state(real, model)
+
+    // This test drops each ticket that it gets back, and the table drops none.
+    handed_back.extend(outcome.handed_back)
+    expect Shredder.shred.calls.map(call => call.args.number).sorted() == handed_back.sorted()
   }
 }
