@@ -91,10 +91,12 @@ With a million handles, each one takes about 370 bytes, and about a microsecond 
 - A change is refused only for a handle that doesn't work for the caller, or a holder that isn't in
   the table, and then it changes nothing.
 - No call panics, unless one of the table's counts of holders, values or handles has reached 2^56.
-  Running out of memory isn't covered.
+  Running out of memory isn't covered, and nor is having about four billion of one at once, which
+  fills a Map.
 
-The proofs are checked for a table of Int. The code is the same for any type, and never looks inside
-a value.
+What each call does is proved for a table of Int, and for one of a `unique` type that holds a Text.
+The laws about whole runs of calls are proved for Int. The code is the same for any type, and never
+looks inside a value.
 
 These are only tested, mostly against a slow model: which reason a refusal gives, the order of the
 lists and that they have no repeats, how each holder's numbers count up, that an edit through `get`

@@ -6,55 +6,61 @@
 import ./books/ids { next_count }
 import ./handles { Handle, HandleTable, Holder, ValueId }
 
-// Any call that changes a table, by anyone, with any arguments.
-pub type Call =
+// Any call on a table, by anyone, with any arguments.
+pub type Call<T: Owned> =
   | add_holder
-  | remove_holder(Holder<Int>)
-  | insert(Holder<Int>, Int)
-  | share(Holder<Int>, Handle<Int>, Holder<Int>)
-  | lend(Holder<Int>, Handle<Int>, Holder<Int>)
-  | transfer(Holder<Int>, Handle<Int>, Holder<Int>)
-  | close(Holder<Int>, Handle<Int>)
-  | recall(Holder<Int>, Handle<Int>)
-  | redirect(Holder<Int>, Handle<Int>, Int)
-  | overwrite(Holder<Int>, Handle<Int>, Int)
+  | remove_holder(Holder<T>)
+  | insert(Holder<T>, T)
+  | share(Holder<T>, Handle<T>, Holder<T>)
+  | lend(Holder<T>, Handle<T>, Holder<T>)
+  | transfer(Holder<T>, Handle<T>, Holder<T>)
+  | close(Holder<T>, Handle<T>)
+  | recall(Holder<T>, Handle<T>)
+  | redirect(Holder<T>, Handle<T>, T)
+  | overwrite(Holder<T>, Handle<T>, T)
+  | look(Holder<T>, Handle<T>, ValueId<T>, Int)
 
-fn make(edit numbers: HandleTable<Int>, call: Call) {
+fn make<T: Owned>(edit store: HandleTable<T>, take call: Call<T>) {
   claim never panics except [next_count]
-  claim numbers.has_mark_of(old numbers)
-  claim numbers.keeps_dead(old numbers)
-  claim numbers.keeps_retired(old numbers)
-  claim every first: Handle<Int> {
-    if (old numbers).works(first) and is_root(old numbers, first) { is_root(numbers, first) }
+  claim store.has_mark_of(old store)
+  claim store.keeps_dead(old store)
+  claim store.keeps_retired(old store)
+  claim every first: Handle<T> {
+    if (old store).works(first) and is_root(old store, first) { is_root(store, first) }
   }
 
-  claim every first: Handle<Int> {
-    if numbers.works(first) and (old numbers).works(first) and is_root(old numbers, first) {
-      numbers.reaches(first) == (old numbers).reaches(first)
+  claim every first: Handle<T> {
+    if store.works(first) and (old store).works(first) and is_root(old store, first) {
+      store.reaches(first) == (old store).reaches(first)
     }
   }
 
-  claim every first: Handle<Int> {
-    if numbers.works(first)
-        and (old numbers).works(first)
-        and is_root(old numbers, first)
-        and controls(old numbers, first) {
-      controls(numbers, first)
+  claim every first: Handle<T> {
+    if store.works(first)
+        and (old store).works(first)
+        and is_root(old store, first)
+        and controls(old store, first) {
+      controls(store, first)
     }
   }
 
-  match call {
-    :add_holder => _ = numbers.add_holder()
-    :remove_holder(holder) => _ = numbers.remove_holder(holder)
-    :insert(holder, value) => _ = numbers.insert(holder, value)
-    :share(holder, handle, to) => _ = numbers.copy(holder, handle, to)
-    :lend(holder, handle, to) => _ = numbers.lend(holder, handle, to)
-    :transfer(holder, handle, to) => _ = numbers.transfer(holder, handle, to)
-    :close(holder, handle) => _ = numbers.close(holder, handle)
-    :recall(holder, handle) => _ = numbers.recall(holder, handle)
-    :redirect(holder, handle, substitute) => _ = numbers.redirect(holder, handle, substitute)
-    :overwrite(holder, handle, new_value) => if edit numbers.get(holder, handle) is some(value) {
+  match take call {
+    :add_holder => _ = store.add_holder()
+    :remove_holder(holder) => _ = store.remove_holder(holder)
+    :insert(holder, value) => _ = store.insert(holder, value)
+    :share(holder, handle, to) => _ = store.copy(holder, handle, to)
+    :lend(holder, handle, to) => _ = store.lend(holder, handle, to)
+    :transfer(holder, handle, to) => _ = store.transfer(holder, handle, to)
+    :close(holder, handle) => _ = store.close(holder, handle)
+    :recall(holder, handle) => _ = store.recall(holder, handle)
+    :redirect(holder, handle, substitute) => _ = store.redirect(holder, handle, substitute)
+    :overwrite(holder, handle, new_value) => if edit store.get(holder, handle) is some(value) {
       value = new_value
+    }
+    :look(holder, handle, value_id, number) => {
+      _ = (store.has_holder(holder), store.has(holder, handle), store.handles_of(holder))
+      _ = (store.get(holder, handle) is none, store.value_id(holder, handle), holder.handle(number))
+      _ = (store.value_ids(), store.value(value_id) is none, store.holders_of(value_id))
     }
   }
 }
@@ -76,19 +82,18 @@ pub fn start() -> HandleTable<Int> {
   HandleTable.new()
 }
 
-// No holder, handle, value id or number makes a read panic.
-pub fn read_all(
-  numbers: HandleTable<Int>,
-  holder: Holder<Int>,
-  handle: Handle<Int>,
-  value_id: ValueId<Int>,
-  number: Int,
-) {
-  claim never panics
+// A value that owns memory, and can't be copied.
+pub unique type Token { name: Text }
 
-  _ = (numbers.has_holder(holder), numbers.has(holder, handle), numbers.handles_of(holder))
-  _ = (numbers.get(holder, handle), numbers.value_id(holder, handle), holder.handle(number))
-  _ = (numbers.value_ids(), numbers.value(value_id), numbers.holders_of(value_id))
+// A generic function is proved only for the types that it's given, so this gives every call two.
+pub fn use_both_types(
+  edit numbers: HandleTable<Int>,
+  edit tokens: HandleTable<Token>,
+  on_numbers: Call<Int>,
+  take on_tokens: Call<Token>,
+) {
+  make(edit numbers, on_numbers) catch _ {}
+  make(edit tokens, on_tokens) catch _ {}
 }
 
 // A handle that a recall canceled gets nobody anything, whatever is done afterward.
@@ -97,7 +102,7 @@ pub fn recall_then_call(
   giver: Holder<Int>,
   source: Handle<Int>,
   given: Handle<Int>,
-  calls: [Call],
+  calls: [Call<Int>],
 ) {
   proved require numbers.has(giver, source) and numbers.descends(given, source)
   claim succeeds
@@ -112,15 +117,16 @@ pub fn recall_then_call(
 }
 
 // However a value has been passed around, recalling its first handle leaves nobody else with it.
+// Returns who has it then.
 pub fn insert_call_then_recall(
   edit numbers: HandleTable<Int>,
   host: Holder<Int>,
   value: Int,
-  calls: [Call],
-) -> ValueId<Int> {
-  claim if succeeds { numbers.holders_of(result).has(host) }
+  calls: [Call<Int>],
+) -> List<Holder<Int>> {
+  claim if succeeds { result.has(host) }
   claim if succeeds {
-    every holder in numbers.holders_of(result) { holder == host }
+    every holder in result { holder == host }
   }
 
   first = numbers.insert(host, value)
@@ -135,7 +141,7 @@ pub fn insert_call_then_recall(
   }
 
   _ = numbers.recall(host, first)
-  value_id
+  numbers.holders_of(value_id)
 }
 
 // A host may keep a value's id. Once the value has gone, the id names nothing and no handle leads
@@ -143,8 +149,8 @@ pub fn insert_call_then_recall(
 pub fn keep_value_id(
   edit numbers: HandleTable<Int>,
   value_id: ValueId<Int>,
-  earlier: [Call],
-  later: [Call],
+  earlier: [Call<Int>],
+  later: [Call<Int>],
 ) -> Bool {
   proved require numbers.value(value_id) is not none
   claim if result {
@@ -176,7 +182,7 @@ pub fn mix_up_tables(
   holder: Holder<Int>,
   handle: Handle<Int>,
   value_id: ValueId<Int>,
-  calls: [Call],
+  calls: [Call<Int>],
 ) {
   proved require not ours.has_mark_of(theirs)
   claim if theirs.has_holder(holder) {
@@ -200,15 +206,15 @@ pub fn mix_up_tables(
   }
 }
 
-spec fn is_root(numbers: HandleTable<Int>, handle: Handle<Int>) -> Bool {
-  every other: Handle<Int> { not numbers.descends(handle, other) }
+spec fn is_root<T: Owned>(store: HandleTable<T>, handle: Handle<T>) -> Bool {
+  every other: Handle<T> { not store.descends(handle, other) }
 }
 
 // Whether every other handle to this one's value descends from it.
-spec fn controls(numbers: HandleTable<Int>, handle: Handle<Int>) -> Bool {
-  every other: Handle<Int> {
+spec fn controls<T: Owned>(store: HandleTable<T>, handle: Handle<T>) -> Bool {
+  every other: Handle<T> {
     other == handle
-      or numbers.reaches(other) != numbers.reaches(handle)
-      or numbers.descends(other, handle)
+      or store.reaches(other) != store.reaches(handle)
+      or store.descends(other, handle)
   }
 }
