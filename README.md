@@ -78,7 +78,9 @@ With a million handles, each one takes about 370 bytes, and about a microsecond 
 
 - A recall cancels exactly the handle's descendants, and a redirect sends exactly those to the
   substitute. Closing or transferring the handles in between makes no difference.
-- However a value has been passed around, recalling its first handle leaves nobody else with it.
+- However a value has been passed around, recalling its first handle leaves nobody else with it,
+  even if that handle has been transferred.
+- An edit through `get` is seen through every handle to that value, and changes no other value.
 - A handle that has stopped working never works again.
 - A handle works only for its own holder, and a number only ever names a handle of the holder that
   it's used with.
@@ -99,6 +101,6 @@ The laws about whole runs of calls are proved for Int. The code is the same for 
 looks inside a value.
 
 These are only tested, mostly against a slow model: which reason a refusal gives, the order of the
-lists and that they have no repeats, how each holder's numbers count up, that an edit through `get`
-is seen through the other handles, and that closed handles don't pile up inside the table. The times
+lists and that they have no repeats, how each holder's numbers count up,
+and that closed handles don't pile up inside the table. The times
 and sizes above are measured, with test/scale.stet.

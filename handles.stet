@@ -456,7 +456,7 @@ pub spec fn HandleTable.keeps_retired(self, before: HandleTable<T>) -> Bool {
   @values.keeps_retired(before.values)
 }
 
-spec fn HandleTable.keeps_lineage(self, before: HandleTable<T>) -> Bool {
+pub spec fn HandleTable.keeps_lineage(self, before: HandleTable<T>) -> Bool {
   every handle: Handle<T> {
     every other: Handle<T> {
       if before.works(handle) and before.works(other) and @works(handle) and @works(other) {

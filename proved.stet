@@ -117,19 +117,19 @@ pub fn recall_then_call(
 }
 
 // However a value has been passed around, recalling its first handle leaves nobody else with it.
-// Returns who has it then.
+// The first handle may be transferred too. Returns who recalled it, and who has the value then.
 pub fn insert_call_then_recall(
   edit numbers: HandleTable<Int>,
   host: Holder<Int>,
   value: Int,
   calls: [Call<Int>],
-) -> List<Holder<Int>> {
-  claim if succeeds { result.has(host) }
+) -> (Holder<Int>, List<Holder<Int>>) {
+  claim if succeeds { result.1.has(result.0) }
   claim if succeeds {
-    every holder in result { holder == host }
+    every holder in result.1 { holder == result.0 }
   }
 
-  first = numbers.insert(host, value)
+  var keeper = host, first = numbers.insert(host, value)
   value_id = numbers.value_id(host, first) else panic("a new handle works")
   for call in calls {
     invariant numbers.is_dead(first)
@@ -137,11 +137,39 @@ pub fn insert_call_then_recall(
         and is_root(numbers, first)
         and controls(numbers, first))
 
-    make(edit numbers, call) catch _ {}
+    if call is :transfer(holder, handle, to) and handle == first {
+      first = numbers.transfer(holder, handle, to) catch _ { continue }
+      keeper = to
+    } else {
+      make(edit numbers, call) catch _ {}
+    }
   }
 
-  _ = numbers.recall(host, first)
-  numbers.holders_of(value_id)
+  _ = numbers.recall(keeper, first)
+  (keeper, numbers.holders_of(value_id))
+}
+
+// An edit through a handle is seen through just the handles that reach the same value, and changes
+// nothing else.
+pub fn edit_through(
+  edit numbers: HandleTable<Int>,
+  holder: Holder<Int>,
+  handle: Handle<Int>,
+  new_value: Int,
+) {
+  claim every other: Handle<Int> { numbers.reaches(other) == (old numbers).reaches(other) }
+  claim every value_id: ValueId<Int> {
+    numbers.value(value_id)
+      == if (old numbers).value_id(holder, handle) == value_id {
+        some(new_value)
+      } else {
+        (old numbers).value(value_id)
+      }
+  }
+
+  claim numbers.keeps_lineage(old numbers)
+
+  if edit numbers.get(holder, handle) is some(value) { value = new_value }
 }
 
 // A host may keep a value's id. Once the value has gone, the id names nothing and no handle leads
