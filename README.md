@@ -91,7 +91,8 @@ With a million handles, each one takes about 370 bytes, and about a microsecond 
 - The id of a value that was handed back never names a later value.
 - The lists have exactly the right holders, handles and values in them.
 - A change is refused only for a handle that doesn't work for the caller, or a holder that isn't in
-  the table, and then it changes nothing.
+  the table, and then it changes nothing. A handle that's canceled, made up or someone else's always
+  gets the same refusal, `:not_held`.
 - No call panics, unless one of the table's counts of holders, values or handles has reached 2^56.
   Running out of memory isn't covered, and nor is having about four billion of one at once, which
   fills a Map.
@@ -100,7 +101,7 @@ What each call does is proved for a table of Int, and for one of a `unique` type
 The laws about whole runs of calls are proved for Int. The code is the same for any type, and never
 looks inside a value.
 
-These are only tested, mostly against a slow model: which reason a refusal gives, the order of the
+These are only tested, mostly against a slow model: the order of the
 lists and that they have no repeats, how each holder's numbers count up,
 and that closed handles don't pile up inside the table. The times
 and sizes above are measured, with test/scale.stet.

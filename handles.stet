@@ -159,6 +159,7 @@ pub fn HandleTable.add_holder(edit self) -> Holder<T> {
 // reach any more.
 pub fn HandleTable.remove_holder(edit self, holder: Holder<T>) -> List<T> fails Refusal {
   claim fails == not (old self).has_holder(holder)
+  claim if fails refusal { refusal is :unknown_holder }
   claim if succeeds { @balances(old self, came_in: [], went_out: result) }
   claim every other: Holder<T> {
     @has_holder(other) == (other != holder and (old self).has_holder(other))
@@ -183,7 +184,10 @@ pub fn HandleTable.remove_holder(edit self, holder: Holder<T>) -> List<T> fails 
 pub fn HandleTable.insert(edit self, holder: Holder<T>, take value: T) -> Handle<T>
     fails Rejected<T> {
   claim fails == not (old self).has_holder(holder)
-  claim if fails rejected { identical(rejected.value, old value) }
+  claim if fails rejected {
+    rejected.reason is :unknown_holder and identical(rejected.value, old value)
+  }
+
   claim if succeeds { @balances(old self, came_in: [old value], went_out: []) }
   claim if succeeds {
     @adds(old self, result, holder) and identical(@get(holder, result), some(old value))
@@ -207,6 +211,7 @@ pub fn HandleTable.insert(edit self, holder: Holder<T>, take value: T) -> Handle
 pub fn HandleTable.copy(edit self, holder: Holder<T>, handle: Handle<T>, to: Holder<T>) -> Handle<T>
     fails Refusal {
   claim succeeds == ((old self).has(holder, handle) and (old self).has_holder(to))
+  claim if fails refusal { (refusal is :not_held) == not (old self).has(holder, handle) }
   claim if succeeds {
     @adds(old self, result, to) and @reaches(result) == @reaches(handle)
   }
@@ -229,6 +234,7 @@ pub fn HandleTable.copy(edit self, holder: Holder<T>, handle: Handle<T>, to: Hol
 pub fn HandleTable.lend(edit self, holder: Holder<T>, handle: Handle<T>, to: Holder<T>) -> Loan<T>
     fails Refusal {
   claim succeeds == ((old self).has(holder, handle) and (old self).has_holder(to))
+  claim if fails refusal { (refusal is :not_held) == not (old self).has(holder, handle) }
   claim if succeeds { @has(holder, result.kept) and @has(to, result.given) }
   claim if succeeds {
     not (old self).works(result.kept) and not (old self).works(result.given)
@@ -267,6 +273,7 @@ pub fn HandleTable.transfer(
   to: Holder<T>,
 ) -> Handle<T> fails Refusal {
   claim succeeds == ((old self).has(holder, handle) and (old self).has_holder(to))
+  claim if fails refusal { (refusal is :not_held) == not (old self).has(holder, handle) }
   claim if succeeds {
     @has(to, result) and not (old self).works(result) and not @works(handle)
   }
@@ -295,6 +302,7 @@ pub fn HandleTable.transfer(
 // working, and whoever could recall this handle can still recall them.
 pub fn HandleTable.close(edit self, holder: Holder<T>, handle: Handle<T>) -> T? fails Refusal {
   claim succeeds == (old self).has(holder, handle)
+  claim if fails refusal { refusal is :not_held }
   claim if succeeds {
     @balances(old self, came_in: [], went_out: if result is some(value) { [value] } else { [] })
   }
@@ -314,6 +322,7 @@ pub fn HandleTable.close(edit self, holder: Holder<T>, handle: Handle<T>) -> T? 
 pub fn HandleTable.recall(edit self, holder: Holder<T>, handle: Handle<T>) -> List<T>
     fails Refusal {
   claim succeeds == (old self).has(holder, handle)
+  claim if fails refusal { refusal is :not_held }
   claim if succeeds { @balances(old self, came_in: [], went_out: result) }
   claim if succeeds {
     every other: Handle<T> {
@@ -339,7 +348,10 @@ pub fn HandleTable.redirect(
   take substitute: T,
 ) -> List<T> fails Rejected<T> {
   claim succeeds == (old self).has(holder, handle)
-  claim if fails rejected { identical(rejected.value, old substitute) }
+  claim if fails rejected {
+    rejected.reason is :not_held and identical(rejected.value, old substitute)
+  }
+
   claim if succeeds {
     @balances(old self, came_in: [old substitute], went_out: result)
   }
