@@ -89,7 +89,7 @@ With a million handles, each one takes about 370 bytes, and about a microsecond 
 - A value stays in the table for just as long as a handle reaches it, and the call that takes away
   the last one hands it back. No value is lost or handed back twice.
 - The id of a value that was handed back never names a later value.
-- The lists have exactly the right holders, handles and values in them.
+- The lists have exactly the right holders, handles and values in them, once each.
 - A change is refused only for a handle that doesn't work for the caller, or a holder that isn't in
   the table, and then it changes nothing. A handle that's canceled, made up or someone else's always
   gets the same refusal, `:not_held`.
@@ -102,6 +102,6 @@ The laws about whole runs of calls are proved for Int. The code is the same for 
 looks inside a value.
 
 These are only tested, mostly against a slow model: the order of the
-lists and that they have no repeats, how each holder's numbers count up,
+lists, how each holder's numbers count up,
 and that closed handles don't pile up inside the table. The times
 and sizes above are measured, with test/scale.stet.

@@ -111,6 +111,7 @@ pub fn HandleTable.value_id(self, holder: Holder<T>, handle: Handle<T>) -> Value
 // Returns a holder's working handles, in the order that it got them.
 pub fn HandleTable.handles_of(self, holder: Holder<T>) -> List<Handle<T>> {
   claim every handle: Handle<T> { result.has(handle) == @has(holder, handle) }
+  claim every at in 1..result.size { result[at - 1].number < result[at].number }
 
   @directory.handles_of(holder)
 }
@@ -118,6 +119,7 @@ pub fn HandleTable.handles_of(self, holder: Holder<T>) -> List<Handle<T>> {
 // Returns the id of each value that someone can still reach, oldest first.
 pub fn HandleTable.value_ids(self) -> List<ValueId<T>> {
   claim every value_id: ValueId<T> { result.has(value_id) == (@value(value_id) is not none) }
+  claim every at in 1..result.size { result[at - 1] < result[at] }
 
   @values.value_ids()
 }
@@ -135,6 +137,8 @@ pub fn HandleTable.holders_of(self, value_id: ValueId<T>) -> List<Holder<T>> {
   claim every holder in result {
     any handle: Handle<T> { handle.owner() == holder and @reaches(handle) == value_id }
   }
+
+  claim every at in 1..result.size { result[at - 1] < result[at] }
 
   holders = @values.reaching(value_id).map(id => @directory.holder_of(id))
   Set.of(holders).keys().sorted()

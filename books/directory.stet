@@ -102,6 +102,7 @@ pub fn Directory.holder_of(self, id: Id) -> Holder<T> {
 // Returns a holder's working handles, in the order that it got them.
 pub fn Directory.handles_of(self, holder: Holder<T>) -> List<Handle<T>> {
   claim every handle: Handle<T> { result.has(handle) == (@find(holder, handle) is not none) }
+  claim every at in 1..result.size { result[at - 1].number < result[at].number }
 
   account = @accounts.get(holder) else return []
   account.ids.keys().sorted().map(number => holder.handle(number))

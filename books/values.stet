@@ -96,6 +96,7 @@ pub fn Values.get(self, value_id: ValueId<T>) -> edit T? { (try @entries.get(val
 // Returns the ids of all the values, oldest first.
 pub fn Values.value_ids(self) -> List<ValueId<T>> {
   claim every value_id: ValueId<T> { result.has(value_id) == @has(value_id) }
+  claim every at in 1..result.size { result[at - 1] < result[at] }
 
   @entries.keys().sorted()
 }
