@@ -16,7 +16,8 @@
 5. Redirecting a handle sends exactly the handles that a recall would cancel to the substitute.
 6. The list of who can reach a value names everyone who can, and nobody else.
 7. A call that's refused changes nothing.
-8. The id of a value that was handed back never names a later value.
+8. The id of a value that was handed back never names a later value, and a holder that was removed
+   never names a later holder.
 
 ## Other rules
 - Another table's holder is refused as `:unknown_holder`, and its handle as `:not_held`. Its value id

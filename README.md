@@ -81,7 +81,8 @@ With a million handles, each one takes about 370 bytes, and about a microsecond 
 - However a value has been passed around, recalling its first handle leaves nobody else with it,
   even if that handle has been transferred.
 - An edit through `get` is seen through every handle to that value, and changes no other value.
-- A handle that has stopped working never works again.
+- A handle that has stopped working never works again, and a holder that was removed never comes
+  back.
 - A handle works only for its own holder, and a number only ever names a handle of the holder that
   it's used with.
 - A table never accepts a holder, a handle or a value id from a table with another mark. That two

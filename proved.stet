@@ -116,6 +116,26 @@ pub fn recall_then_call(
   }
 }
 
+// A holder that was removed never comes back, so an unloaded plug-in can't pass for a later one.
+pub fn remove_holder_then_call(
+  edit numbers: HandleTable<Int>,
+  holder: Holder<Int>,
+  calls: [Call<Int>],
+) {
+  proved require numbers.has_holder(holder)
+  claim succeeds
+  claim not numbers.has_holder(holder)
+  claim every handle: Handle<Int> { numbers.get(holder, handle) is none }
+
+  _ = numbers.remove_holder(holder)
+  for call in calls {
+    // No count gets this high, so the number is only used up while its holder is gone for good.
+    invariant numbers.is_dead(holder.handle(Int.max_value()))
+
+    make(edit numbers, call) catch _ {}
+  }
+}
+
 // However a value has been passed around, recalling its first handle leaves nobody else with it.
 // The first handle may be transferred too. Returns who recalled it, and who has the value then.
 pub fn insert_call_then_recall(
