@@ -312,6 +312,14 @@ test "every call refuses another table's holders, handles and value ids" {
   expect documents.get(ours.host, ours.report) == "report"
 }
 
+test "tables draw their marks from all 63 bits" {
+  marks = List.filled_by(1000, _ => Int(HandleTable<Text>.new().directory.mark))
+  expect Set.of(marks).size == marks.size
+  for bit in 0..63 {
+    expect 400 < marks.count(mark => ((mark >> bit) & 1) == 1) < 600
+  }
+}
+
 unique type Connection { port_number: Int }
 
 test "a value that can't be copied comes back, even from an insert that's refused" {

@@ -29,6 +29,7 @@ diff -u "$work/promised" "$work/printed"
 out/every_call > "$work/printed"
 diff -u - "$work/printed" <<END
 true false
+false
 [handle 1 of holder 2]
 value 1 is reached by [holder 1, holder 2]
 database (busy)

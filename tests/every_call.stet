@@ -15,6 +15,8 @@ fn main() {
   if edit connections.get(host, moved) is some(connection) { connection.name.add(" (busy)") }
 
   Console.print("{connections.has_holder(plugin)} {connections.has(plugin, given)}")
+  var elsewhere = HandleTable<Connection>.new()
+  Console.print("{connections.has(elsewhere.add_holder(), first)}")
   Console.print("{connections.handles_of(plugin)}")
   for value_id in connections.value_ids() {
     Console.print("{value_id} is reached by {connections.holders_of(value_id)}")
