@@ -31,6 +31,8 @@
   handle gets the original, and a new copy of a redirected handle gets the substitute.
 - A redirect overrides earlier ones in its branch, and can't be undone. To restore access, recall
   the branch and give a new copy.
+- Dropping a table drops the values that are still in it. To get them back, remove the holders
+  first.
 - A substitute that no handle ends up reaching is handed straight back.
 - A holder can recall or redirect a descendant whoever holds it, even if that's the host.
 - The `kept` handle of a loan is an ordinary handle, and keeps its value in the table.

@@ -58,7 +58,8 @@ demo/main.stet is a longer program, which also lists who can reach what.
 
 `close`, `recall`, `redirect` and `remove_holder` return the values that have lost their last
 handle. A change that's refused fails with a `Refusal`. For `insert` and `redirect` the failure is a
-`Rejected`, which also carries the value that you passed. Values may be of a `unique` type.
+`Rejected`, which also carries the value that you passed. Values may be of a `unique` type, but
+not one that says `must finish`.
 
 ## What the host has to do
 
@@ -98,11 +99,22 @@ With a million handles, each one takes about 370 bytes, and about a microsecond 
   Running out of memory isn't covered, and nor is having about four billion of one at once, which
   fills a Map.
 
-What each call does is proved for a table of Int, and for one of a `unique` type that holds a Text.
-The laws about whole runs of calls are proved for Int. The code is the same for any type, and never
-looks inside a value.
+Each call's own claims are proved for a table of Int, and for one of a `unique` type that holds a
+Text. The laws that build on them, about `get`, two tables or whole runs of calls, are proved for
+Int. The code is the same for any type, and never looks inside a value.
 
-These are only tested, mostly against a slow model: the order of the
-lists, how each holder's numbers count up,
-and that closed handles don't pile up inside the table. The times
-and sizes above are measured, with test/scale.stet.
+The proofs stop at the table. They don't cover a host that passes the wrong holder, or a value that
+the host overwrites or drops. The claim about panics leaves out printing, and any `Random` or
+cleanup of your own.
+
+## What's only tested
+
+- Against a slow model, with values that can't be copied: that the lists are oldest first, how each
+  holder's numbers count up, and that the table never runs the cleanup of a value that it holds.
+- That marks use all 63 bits, and that closed handles don't pile up inside the table.
+- That a program which imports the package can be released with the grant above, and that the
+  example prints what its comments say (test/importer.sh).
+- That copying a table, forging a holder or mixing up tables of different types doesn't compile
+  (test/misuse.sh).
+
+The times and sizes above are measured by hand, with test/scale.stet.

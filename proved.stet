@@ -6,7 +6,8 @@
 import ./books/ids { next_count }
 import ./handles { Handle, HandleTable, Holder, ValueId }
 
-// Any call on a table, by anyone, with any arguments.
+// Any call on a table, by anyone, with any arguments. A new method needs a case here, or the claims
+// in this file won't cover it.
 pub type Call<T: Owned> =
   | add_holder
   | remove_holder(Holder<T>)
