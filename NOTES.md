@@ -6,6 +6,10 @@
   rules: the giver recalls a handle of its own, and that handle keeps working until it's closed. A
   redirect leaves it alone too. To take back just one of several copies, the giver makes it by
   `lend`.
+- **May the package ask for `Random`?** The spec doesn't mention a second table, but rules 2 and 3
+  only hold across tables if they can tell each other apart. So `new` draws a random mark, which
+  every importer has to grant, and which two tables share by a chance of one in 2^63. The other way
+  is for the host to pass a mark, but then passing the same one twice would break those rules.
 
 ## Rules that must always hold
 1. Recalling a handle cancels everything that was copied from it, directly or not, even if the
@@ -20,8 +24,8 @@
    never names a later holder.
 
 ## Other rules
-- Another table's holder is refused as `:unknown_holder`, and its handle as `:not_held`. Its value id
-  names nothing. Each table counts for itself, so the two may still print alike, as `holder 1`.
+- Another table's holder is refused as `:unknown_holder`, and its handle as `:not_held`. Its value
+  id names nothing. Each table counts for itself, so the two may still print alike, as `holder 1`.
 - Each holder's numbers count up from 1, whatever the others do, and are never reused. So two
   holders can have the same number, for different handles.
 - A transfer gives the handle a new number, even if it goes to the holder who already has it.
