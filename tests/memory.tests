@@ -1,6 +1,6 @@
 // A host bounds a plug-in's memory by a quota on its handles. That only works if the table's memory
 // depends on how many handles work at once, and not on how many there have been.
-import handles { HandleTable }
+import handles { Handle, HandleTable, Holder }
 import tasks
 
 const rounds = 250
@@ -23,5 +23,60 @@ test "a plug-in can't fill memory by making copies and recalling them" {
     }
 
     expect numbers.handles_of(plugin).size == rounds + 1
+  })
+}
+
+type Making = share | lend | insert
+type Ending = close | transfer | recall | redirect | remove_holder
+
+// Gives a holder a burst of handles, in one of the ways that handles are made.
+fn make_burst(
+  edit numbers: HandleTable<Int>,
+  host: Holder<Int>,
+  source: Handle<Int>,
+  to: Holder<Int>,
+  making: Making,
+) -> List<Handle<Int>> {
+  List.filled_by(burst, _ => match making {
+    :share => numbers.copy(host, source, to)
+    :lend => {
+      loan = numbers.lend(host, source, to)
+      _ = numbers.close(host, loan.kept)
+      loan.given
+    }
+    :insert => numbers.insert(to, 0)
+  })
+}
+
+// Each round leaves behind a holder, a value and a handle or two, which have all had a burst.
+test "however handles are made and given up, the room that they took is given back" {
+  making = each(Making.all)
+  ending = each(Ending.all)
+  tasks.isolated(limits: limits, () => {
+    var numbers = HandleTable<Int>.new()
+    host = numbers.add_holder()
+    for round in 0..rounds {
+      plugin = numbers.add_holder()
+      source = numbers.insert(host, round)
+      _ = numbers.copy(host, source, to: plugin)
+      made = make_burst(edit numbers, host, source, plugin, making)
+      match ending {
+        :close => {}
+        :transfer => for handle in made {
+          _ = numbers.close(host, numbers.transfer(plugin, handle, to: host))
+        }
+        :recall => _ = numbers.recall(host, source)
+        :redirect => _ = numbers.redirect(host, source, 0)
+        :remove_holder => _ = numbers.remove_holder(plugin)
+      }
+
+      for handle in made {
+        if numbers.has(plugin, handle) { _ = numbers.close(plugin, handle) }
+      }
+
+      expect numbers.handles_of(plugin).size <= 1
+    }
+
+    expect numbers.handles_of(host).size == rounds
   })
 }
