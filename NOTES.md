@@ -22,6 +22,8 @@
 7. A call that's refused changes nothing.
 8. The id of a value that was handed back never names a later value, and a holder that was removed
    never names a later holder.
+9. A table's memory is bounded by the most handles and holders that it has had at once, however many
+   have come and gone.
 
 ## Other rules
 - Another table's holder is refused as `:unknown_holder`, and its handle as `:not_held`. Its value

@@ -74,6 +74,7 @@ not one that says `must finish`.
 A recall or a redirect takes time in proportion to its branch, and `remove_holder` to the holder's
 handles. A list is sorted each time it's asked for. The other calls take constant time on average.
 With a million handles, each one takes about 370 bytes, and about a microsecond to make and cancel.
+A table's memory is in proportion to the most handles and holders that it has had at once.
 
 ## What's proved
 
@@ -111,7 +112,8 @@ cleanup of your own.
 
 - Against a slow model, with values that can't be copied: that the lists are oldest first, how each
   holder's numbers count up, and that the table never runs the cleanup of a value that it holds.
-- That marks use all 63 bits, and that closed handles don't pile up inside the table.
+- That marks use all 63 bits.
+- That closed handles don't pile up inside the table, and nor does the room that they took.
 - That a program which imports the package can be released with the grant above, and that the
   example prints what its comments say (test/importer.sh).
 - That copying a table, forging a holder or mixing up tables of different types doesn't compile

@@ -1,6 +1,7 @@
 // Who holds each handle, and under which number.
 
 import ./ids { Id, Mark, are_distinct, next_count }
+import ./lean { LeanMap }
 
 // Someone who can hold handles, such as a host, a plug-in or a helper. The T keeps it from being
 // used with a table of another type, and any other table refuses it because of its mark.
@@ -26,7 +27,7 @@ Handle<T> is Shown {
 // is safe here: the table refuses one that isn't among this holder's working handles.
 pub fn Holder.handle(self, number: Int) -> Handle<T> { Handle { holder: self, number } }
 
-type Account { last_number: Size = 0, ids: Map<Int, Id> = Map() }
+type Account { last_number: Size = 0, ids: LeanMap<Int, Id> = LeanMap.new() }
 
 pub type Directory<T> {
   pub readonly mark: Mark,
@@ -51,7 +52,7 @@ pub type Directory<T> {
 pub spec fn Handle.owner(self) -> Holder<T> { @holder }
 
 pub spec fn Directory.id_of(self, handle: Handle<T>) -> Id? {
-  (try @accounts.get(handle.holder)).ids.get(handle.number)
+  (try @accounts.get(handle.holder)).ids.items.get(handle.number)
 }
 
 pub spec fn Directory.handle_of(self, id: Id) -> Handle<T>? { @handles.get(id) }
@@ -90,7 +91,7 @@ pub fn Directory.find(self, holder: Holder<T>, handle: Handle<T>) -> Id? {
   claim result == if handle.owner() == holder { @id_of(handle) } else { none }
 
   if handle.holder != holder { return none }
-  (try @accounts.get(holder)).ids.get(handle.number)
+  (try @accounts.get(holder)).ids.items.get(handle.number)
 }
 
 pub fn Directory.holder_of(self, id: Id) -> Holder<T> {
@@ -105,7 +106,7 @@ pub fn Directory.handles_of(self, holder: Holder<T>) -> List<Handle<T>> {
   claim every at in 1..result.size { result[at - 1].number < result[at].number }
 
   account = @accounts.get(holder) else return []
-  account.ids.keys().sorted().map(number => holder.handle(number))
+  account.ids.items.keys().sorted().map(number => holder.handle(number))
 }
 
 // Returns the ids that a holder has, in no particular order.
@@ -117,11 +118,11 @@ pub fn Directory.ids_of(self, holder: Holder<T>) -> List<Id> {
 
   claim are_distinct(result)
 
-  prove every number, id in @accounts[holder].ids {
+  prove every number, id in @accounts[holder].ids.items {
     @id_of(holder.handle(number)) == id and @handle_of(id) == holder.handle(number)
   }
 
-  @accounts[holder].ids.values()
+  @accounts[holder].ids.items.values()
 }
 
 pub fn Directory.add_holder(edit self) -> Holder<T> {
@@ -141,7 +142,7 @@ pub fn Directory.add_holder(edit self) -> Holder<T> {
 
 // Whether a holder is in the directory, and has no handles.
 pub fn Directory.is_empty_handed(self, holder: Holder<T>) -> Bool {
-  @accounts.get(holder) is some(account) and account.ids.is_empty()
+  @accounts.get(holder) is some(account) and account.ids.items.is_empty()
 }
 
 // Removes a holder who has no handles left.
@@ -174,7 +175,7 @@ pub fn Directory.issue(edit self, id: Id, holder: Holder<T>) -> Handle<T> {
   edit account = @accounts[holder]
   account.last_number = next_count(account.last_number)
   handle = holder.handle(account.last_number)
-  account.ids[handle.number] = id
+  account.ids.set(handle.number, id)
   @handles[id] = handle
   handle
 }
@@ -193,7 +194,7 @@ pub fn Directory.withdraw(edit self, id: Id) {
   claim @has_holders_of(old self)
 
   handle = @handles[id]
-  @accounts[handle.holder].ids.swap_remove(handle.number)
+  @accounts[handle.holder].ids.remove(handle.number)
   @handles.swap_remove(id)
 }
 
@@ -206,7 +207,7 @@ pub proof fn holds_nothing<T>(directory: Directory<T>, holder: Holder<T>) {
 
   claim directory.is_empty_handed(holder)
 
-  prove every number, id in directory.accounts[holder].ids {
+  prove every number, id in directory.accounts[holder].ids.items {
     directory.id_of(holder.handle(number)) == id
       and directory.handle_of(id) == holder.handle(number)
   }

@@ -6,10 +6,11 @@
 // working handles.
 
 import ./ids { Id, are_distinct, next_count }
+import ./lean { LeanSet }
 
 type Node {
   parent: Id?,
-  children: Set<Id> = Set(),
+  children: LeanSet<Id> = LeanSet.new(),
   is_live: Bool = true,
   // Every handle that this one was copied from, directly or not. It's set once, and never changes.
   ancestors: ProofOnly<SpecSet<Id>>,
@@ -46,7 +47,7 @@ pub spec fn Lineage.descends(self, id: Id, ancestor: Id) -> Bool {
 spec fn Lineage.parent_of(self, id: Id) -> Id? { (try @nodes.get(id)).parent }
 
 spec fn Lineage.has_child(self, id: Id, child: Id) -> Bool {
-  @nodes.get(id) is some(node) and node.children.has(child)
+  @nodes.get(id) is some(node) and node.children.items.has(child)
 }
 
 spec fn Lineage.is_linked_below(self, id: Id, ancestor: Id) -> Bool {
@@ -113,18 +114,18 @@ fn Lineage.prune(edit self, id: Id) {
   claim every other: Id { other == id or @nodes.has(other) == (old @nodes).has(other) }
   claim @agrees_with(old self)
 
-  if @nodes[id].is_live or @nodes[id].children.size > 1 { return }
+  if @nodes[id].is_live or @nodes[id].children.items.size > 1 { return }
   parent = @nodes[id].parent
   prove if parent is some(above) { @descends(id, above) and above < id }
-  if not @nodes[id].children.is_empty() {
-    child = @nodes[id].children.key_at(0)
+  if not @nodes[id].children.items.is_empty() {
+    child = @nodes[id].children.items.key_at(0)
     prove @descends(child, id) and id < child
-    prove every other: Id { @nodes[id].children.has(other) == (other == child) }
+    prove every other: Id { @nodes[id].children.items.has(other) == (other == child) }
     @nodes[child].parent = parent
     if parent is some(above) { @nodes[above].children.add(child) }
   }
 
-  if parent is some(above) { @nodes[above].children.swap_remove(id) }
+  if parent is some(above) { @nodes[above].children.remove(id) }
   @nodes.swap_remove(id)
 
   // These steps spell out the new links, from which the claims on Lineage follow.
@@ -183,10 +184,10 @@ pub fn Lineage.descendants(self, id: Id) -> List<Id> {
     proof pigeonhole(branch, member => member, @nodes.keys())
     parent = branch[done]
     prove every child: Id {
-      @nodes[parent].children.has(child) == @has_child(parent, child)
+      @nodes[parent].children.items.has(child) == @has_child(parent, child)
     }
 
-    branch.append(@nodes[parent].children.keys())
+    branch.append(@nodes[parent].children.items.keys())
     done += 1
   }
 

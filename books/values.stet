@@ -1,6 +1,7 @@
 // The table's values, and which handles reach each. A value is kept only while one does.
 
 import ./ids { Id, Mark, next_count }
+import ./lean { LeanSet }
 
 // Names one of a table's values, and is never reused. It isn't a handle, so it doesn't keep the
 // value in the table.
@@ -12,7 +13,7 @@ ValueId<T> is Shown {
   fn text(self) -> Text { "value {@serial}" }
 }
 
-type Entry<T: Owned> { value: T, reached_by: Set<Id> }
+type Entry<T: Owned> { value: T, reached_by: LeanSet<Id> }
 
 pub type Values<T: Owned> {
   pub readonly mark: Mark,
@@ -28,7 +29,7 @@ pub type Values<T: Owned> {
     every value_id: ValueId<T> { @is_reached_by(value_id, id) == (@target_of(id) == value_id) }
   }
   claim every value_id: ValueId<T> {
-    if @entries.get(value_id) is some(entry) { not entry.reached_by.is_empty() }
+    if @entries.get(value_id) is some(entry) { not entry.reached_by.items.is_empty() }
   }
   claim every method except [get] { @mark == old @mark }
   // Nothing gives a value an id that has been used before.
@@ -39,7 +40,7 @@ pub spec fn Values.has(self, value_id: ValueId<T>) -> Bool { @entries.has(value_
 pub spec fn Values.target_of(self, id: Id) -> ValueId<T>? { @targets.get(id) }
 
 spec fn Values.is_reached_by(self, value_id: ValueId<T>, id: Id) -> Bool {
-  @entries.get(value_id) is some(entry) and entry.reached_by.has(id)
+  @entries.get(value_id) is some(entry) and entry.reached_by.items.has(id)
 }
 
 // Whether an id names no value, and has been used up.
@@ -106,7 +107,7 @@ pub fn Values.reaching(self, value_id: ValueId<T>) -> List<Id> {
   claim every id: Id { result.has(id) == (@target_of(id) == value_id) }
 
   entry = @entries.get(value_id) else return []
-  entry.reached_by.keys()
+  entry.reached_by.items.keys()
 }
 
 // Stores a value, along with the first handle that reaches it.
@@ -122,7 +123,7 @@ pub fn Values.add(edit self, id: Id, take value: T) -> ValueId<T> {
 
   @last_serial = next_count(@last_serial)
   value_id = ValueId<T> { mark: @mark, serial: @last_serial }
-  _ = @entries.put(value_id, Entry { value, reached_by: Set.of([id]) })
+  _ = @entries.put(value_id, Entry { value, reached_by: LeanSet.of([id]) })
   @targets[id] = value_id
   value_id
 }
@@ -154,8 +155,8 @@ pub fn Values.detach(edit self, id: Id) -> T? {
   value_id = @targets[id]
   @targets.swap_remove(id)
   edit reached_by = @entries[value_id].reached_by
-  reached_by.swap_remove(id)
-  if not reached_by.is_empty() { return none }
+  reached_by.remove(id)
+  if not reached_by.items.is_empty() { return none }
   Entry { value, .. } = try @entries.swap_remove(value_id)
   value
 }
