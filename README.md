@@ -118,5 +118,7 @@ cleanup of your own.
   example prints what its comments say (test/importer.sh).
 - That copying a table, forging a holder or mixing up tables of different types doesn't compile
   (test/misuse.sh).
+- That the claim about panics and the laws about whole runs leave out none of the table's methods
+  (test/every_method.sh).
 
 The times and sizes above are measured by hand, with test/scale.stet.

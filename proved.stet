@@ -7,7 +7,7 @@ import ./books/ids { next_count }
 import ./handles { Handle, HandleTable, Holder, ValueId }
 
 // Any call on a table, by anyone, with any arguments. A new method needs a case here, or the claims
-// in this file won't cover it.
+// in this file won't cover it. test/every_method.sh checks that none is left out.
 pub type Call<T: Owned> =
   | add_holder
   | remove_holder(Holder<T>)

@@ -1,0 +1,23 @@
+#!/bin/sh
+# The claim that no call panics, and the laws about whole runs, only cover the calls in `make`. A
+# release only checks the calls that it reaches. So each of the table's methods has to be in both.
+set -eu
+
+methods=$(sed -n 's/^pub \(inline \)\{0,1\}fn HandleTable\.\([a-z0-9_]*\).*/\2/p' handles.stet)
+test -n "$methods"
+
+status=0
+for method in $methods; do
+  if [ "$method" = new ]; then continue; fi
+  if ! sed -n '/^  match take call {$/,/^}$/p' proved.stet | grep -q "store\.$method("; then
+    echo "HandleTable.$method needs a case in proved.stet's make."
+    status=1
+  fi
+
+  if ! grep -q "connections\.$method(" tests/every_call.stet; then
+    echo "HandleTable.$method needs a call in tests/every_call.stet."
+    status=1
+  fi
+done
+
+exit $status
