@@ -20,7 +20,7 @@ fn main() {
   payroll = documents.insert(host, "payroll")
   loan = documents.lend(host, payroll, to: plugin)
   passed_on = documents.copy(plugin, loan.given, to: helper)
-  _ = documents.close(plugin, loan.given)
+  if documents.close(plugin, loan.given) is some(text) { dispose(text) }
   Console.print(documents.get(helper, passed_on) else "canceled")  // payroll
 
   // The host can still redirect that branch, or recall it.
