@@ -10,6 +10,13 @@
   only hold across tables if they can tell each other apart. So `new` draws a random mark, which
   every importer has to grant, and which two tables share by a chance of one in 2^63. The other way
   is for the host to pass a mark, but then passing the same one twice would break those rules.
+- **Should a table hold `must finish` values?** It can't today. Stet lets neither a failure nor a
+  `read` result hold one, so `insert` and `redirect` would have to return their refusals, and
+  `value` would have to change. A type with a `cleanup` works.
+- **Should the table help with quotas?** The spec has none, so that's left to the host. Its only
+  count is `handles_of(holder).size`, which sorts the list each time. And a holder can't decline a
+  handle, so a plug-in could use up another's quota. The other way is a count that takes constant
+  time, or a limit that's charged to the giver.
 
 ## Rules that must always hold
 1. Recalling a handle cancels everything that was copied from it, directly or not, even if the

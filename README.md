@@ -59,7 +59,8 @@ demo/main.stet is a longer program, which also lists who can reach what.
 `close`, `recall`, `redirect` and `remove_holder` return the values that have lost their last
 handle. A change that's refused fails with a `Refusal`. For `insert` and `redirect` the failure is a
 `Rejected`, which also carries the value that you passed. Values may be of a `unique` type, but
-not one that says `must finish`.
+not one that says `must finish`. A function can only fail with one type of `Rejected`, so if it uses
+tables of two types, it has to catch the other.
 
 ## What the host has to do
 
@@ -71,8 +72,8 @@ not one that says `must finish`.
   you provide `Random` yourself and it repeats, as two fakes with the same seed do.
 - **Set your own quota,** if you need one. The table doesn't limit how many handles a holder makes.
 
-A recall or a redirect takes time in proportion to its branch, and `remove_holder` to the holder's
-handles. A list is sorted each time it's asked for. The other calls take constant time on average.
+On average, a recall or a redirect takes time in proportion to its branch, and `remove_holder` to
+the holder's handles. A list is sorted each time it's asked for. The other calls take constant time.
 With a million handles, each one takes about 370 bytes, and about a microsecond to make and cancel.
 A table's memory is in proportion to the most handles and holders that it has had at once.
 
