@@ -140,7 +140,16 @@ pub fn HandleTable.holders_of(self, value_id: ValueId<T>) -> List<Holder<T>> {
 
   claim every at in 1..result.size { result[at - 1] < result[at] }
 
-  holders = @values.reaching(value_id).map(id => @directory.holder_of(id))
+  ids = @values.reaching(value_id)
+  holders = ids.map(id => @directory.holder_of(id))
+
+  // This names the handle by which each of those holders reaches the value.
+  prove every at, id in ids {
+    @directory.handle_of(id) is some(handle)
+      and handle.owner() == holders[at]
+      and @reaches(handle) == value_id
+  }
+
   Set.of(holders).keys().sorted()
 }
 
