@@ -71,6 +71,8 @@ tables of two types, it has to catch the other.
   because they have the wrong mark. Two tables have the same mark by a chance of one in 2^63, or if
   you provide `Random` yourself and it repeats, as two fakes with the same seed do.
 - **Set your own quota,** if you need one. The table doesn't limit how many handles a holder makes.
+- **Decide who may give to whom.** A holder can't decline a handle. So a plug-in that may copy, lend
+  or transfer to anyone can use up another's quota.
 
 On average, a recall or a redirect takes time in proportion to its branch, and `remove_holder` to
 the holder's handles. A list is sorted each time it's asked for. The other calls take constant time.
