@@ -21,13 +21,13 @@ fn main() {
   loan = documents.lend(host, payroll, to: plugin)
   passed_on = documents.copy(plugin, loan.given, to: helper)
   if documents.close(plugin, loan.given) is some(text) { dispose(text) }
-  Console.print(documents.get(helper, passed_on) else "canceled")  // payroll
+  Console.print(documents.read(helper, passed_on) else "canceled")  // payroll
 
   // The host can still redirect that branch, or recall it.
   for text in documents.redirect(host, loan.kept, "redacted") { dispose(text) }
-  Console.print(documents.get(helper, passed_on) else "canceled")  // redacted
+  Console.print(documents.read(helper, passed_on) else "canceled")  // redacted
   for text in documents.recall(host, loan.kept) { dispose(text) }  // done with redacted
-  Console.print(documents.get(helper, passed_on) else "canceled")  // canceled
+  Console.print(documents.read(helper, passed_on) else "canceled")  // canceled
 
   // The document comes back when its last handle goes.
   if documents.close(host, loan.kept) is some(text) { dispose(text) }
@@ -45,7 +45,8 @@ demo/main.stet is a longer program, which also lists who can reach what.
 |-|-|
 | `add_holder()` | Adds a holder, who has no handles yet. |
 | `insert(holder, value)` | Stores a value, and gives the holder the first handle to it. |
-| `get(holder, handle)` | Returns the value, to read or change in place, or none. `has` just says which. |
+| `read(holder, handle)` | Returns the value, only to be read, or none. `has` just says which. |
+| `get(holder, handle)` | Returns the value, to read or change in place, or none. |
 | `copy(holder, handle, to)` | Gives `to` a new handle, which descends from this one. |
 | `lend(holder, handle, to)` | The same, but the giver also keeps a handle that stands for just this branch, so that it can be recalled or redirected by itself. Close that one when the loan is over. |
 | `transfer(holder, handle, to)` | Moves a handle, along with the right to recall its copies. |

@@ -95,6 +95,12 @@ pub fn HandleTable.has(self, holder: Holder<T>, handle: Handle<T>) -> Bool {
   @directory.find(holder, handle) is not none
 }
 
+// Returns the value that a handle reaches, only to be read, or none if the handle doesn't work for
+// this holder.
+pub fn HandleTable.read(self, holder: Holder<T>, handle: Handle<T>) -> read T? {
+  @values.get(try @value_id(holder, handle))
+}
+
 // Returns the value that a handle reaches, which can be changed in place, or none if the handle
 // doesn't work for this holder.
 pub fn HandleTable.get(self, holder: Holder<T>, handle: Handle<T>) -> edit T? {
@@ -428,12 +434,13 @@ pub proof fn only_serves_its_holder<T: Owned>(
   holder: Holder<T>,
   handle: Handle<T>,
 ) {
-  claim (handles.get(holder, handle) is not none)
+  claim (handles.read(holder, handle) is not none)
     == (handle.owner() == holder and handles.works(handle))
   claim if handle.owner() == holder and handles.reaches(handle) is some(value_id) {
-    identical(handles.get(holder, handle), handles.value(value_id))
+    identical(handles.read(holder, handle), handles.value(value_id))
   }
 
+  claim identical(handles.get(holder, handle), handles.read(holder, handle))
   claim holder.handle(handle.number).owner() == holder
 }
 

@@ -37,7 +37,7 @@ test "a handle is refused from another holder, even one that has the same number
   Cast { host, plugin, report, .. } = set_up(edit documents)
   own = documents.insert(plugin, "memo")
   expect own.number == report.number
-  expect documents.get(plugin, report) is none
+  expect documents.get(plugin, report) is none and documents.read(plugin, report) is none
   expect documents.close(plugin, report) fails :not_held
   expect documents.get(plugin, plugin.handle(report.number)) == "memo"
   expect documents.get(host, report) == "report"
@@ -66,6 +66,14 @@ test "an edit through one handle is seen through its copies" {
   given = documents.copy(host, report, to: plugin)
   if edit documents.get(plugin, given) is some(text) { text.add(", signed") }
   expect documents.get(host, report) == "report, signed"
+}
+
+test "changing what was read only changes a copy" {
+  var documents = HandleTable<Text>.new()
+  Cast { host, report, .. } = set_up(edit documents)
+  var text = copy (try documents.read(host, report))
+  text.add(", forged")
+  expect text == "report, forged" and documents.read(host, report) == "report"
 }
 
 test "a transferred handle stops working, even once it has been transferred back" {
@@ -293,6 +301,7 @@ test "every call refuses another table's holders, handles and value ids" {
     each((theirs.host, theirs.report), (theirs.host, ours.report), (ours.host, theirs.report))
 
   expect documents.get(holder, handle) is none and documents.value_id(holder, handle) is none
+  expect documents.read(holder, handle) is none
   expect documents.copy(holder, handle, to: ours.plugin) fails :not_held
   expect documents.lend(holder, handle, to: ours.plugin) fails :not_held
   expect documents.transfer(holder, handle, to: ours.plugin) fails :not_held

@@ -61,6 +61,7 @@ fn make<T: Owned>(edit store: HandleTable<T>, take call: Call<T>) {
     :look(holder, handle, value_id, number) => {
       _ = (store.has_holder(holder), store.has(holder, handle), store.handles_of(holder))
       _ = (store.get(holder, handle) is none, store.value_id(holder, handle), holder.handle(number))
+      _ = store.read(holder, handle) is none
       _ = (store.value_ids(), store.value(value_id) is none, store.holders_of(value_id))
     }
   }
@@ -107,7 +108,7 @@ pub fn recall_then_call(
 ) {
   proved require numbers.has(giver, source) and numbers.descends(given, source)
   claim succeeds
-  claim every holder: Holder<Int> { numbers.get(holder, given) is none }
+  claim every holder: Holder<Int> { gets_nothing(numbers, holder, given) }
 
   _ = numbers.recall(giver, source)
   for call in calls {
@@ -126,7 +127,7 @@ pub fn remove_holder_then_call(
   proved require numbers.has_holder(holder)
   claim succeeds
   claim not numbers.has_holder(holder)
-  claim every handle: Handle<Int> { numbers.get(holder, handle) is none }
+  claim every handle: Handle<Int> { gets_nothing(numbers, holder, handle) }
 
   _ = numbers.remove_holder(holder)
   for call in calls {
@@ -235,12 +236,12 @@ pub fn mix_up_tables(
 ) {
   proved require not ours.has_mark_of(theirs)
   claim if theirs.has_holder(holder) {
-    not ours.has_holder(holder) and every own: Handle<Int> { ours.get(holder, own) is none }
+    not ours.has_holder(holder) and every own: Handle<Int> { gets_nothing(ours, holder, own) }
   }
 
   claim if theirs.works(handle) {
     every caller: Holder<Int> {
-      not ours.has(caller, handle) and ours.get(caller, handle) is none
+      not ours.has(caller, handle) and gets_nothing(ours, caller, handle)
     }
   }
 
@@ -253,6 +254,10 @@ pub fn mix_up_tables(
 
     make(edit ours, call) catch _ {}
   }
+}
+
+spec fn gets_nothing(numbers: HandleTable<Int>, holder: Holder<Int>, handle: Handle<Int>) -> Bool {
+  numbers.read(holder, handle) is none and numbers.get(holder, handle) is none
 }
 
 spec fn is_root<T: Owned>(store: HandleTable<T>, handle: Handle<T>) -> Bool {

@@ -33,6 +33,7 @@ false
 [handle 1 of holder 2]
 value 1 is reached by [holder 1, holder 2]
 database (busy)
+database (busy)
 hung up on replica
 hung up on database (busy)
 the table has no such holder

@@ -52,5 +52,11 @@ refuse private-field '_ = documents.value_ids()[0].serial'
 # The books have to change together.
 refuse private-field '_ = documents.directory.add_holder()'
 
+# What's only lent for reading can't be changed, though the same line works with `get`.
+check 'if edit documents.get(host, report) is some(text) { text = "fake" }' \
+  || { cat "$work/output"; exit 1; }
+refuse immutable 'if edit documents.read(host, report) is some(text) { text = "fake" }'
+refuse immutable 'if edit documents.value(documents.value_ids()[0]) is some(text) { text = "fake" }'
+
 # A holder is only for tables of one type.
 refuse type-mismatch '_ = handles.HandleTable<Int>.new().has_holder(host)'

@@ -26,6 +26,7 @@ fn main() {
     Console.print(connections.value(value_id)?.name else "gone")
   }
 
+  Console.print(connections.read(plugin, loan.given)?.name else "gone")
   hang_up(connections.redirect(host, loan.kept, Connection { name: "replica" }))
   hang_up(connections.recall(host, first))
   hang_up(connections.remove_holder(plugin))

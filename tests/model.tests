@@ -181,6 +181,7 @@ fn expect_same_state(real: Real, model: Model) {
     var working = List<Handle<Ticket>>()
     for number in 0..=model.members[who].last_number + 1 {
       expected = model.find(who, number).map(at => model.records[at].value)
+      expect real.tickets.read(holder, holder.handle(number))?.number == expected
       expect real.tickets.get(holder, holder.handle(number))?.number == expected
       if expected is not none { working.push(holder.handle(number)) }
     }
