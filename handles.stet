@@ -10,21 +10,30 @@ import clock
 import ./books/directory { Directory }
 import ./books/ids { Id, Mark }
 import ./books/lineage { Lineage }
+import ./books/permits { Permits }
+import ./books/rights as rights_book
 import ./books/values { Values }
 
 pub type Holder<T> = directory.Holder<T>
 pub type Handle<T> = directory.Handle<T>
 pub type ValueId<T> = values.ValueId<T>
+pub type Right = rights_book.Right
+pub type Rights = rights_book.Rights
+
+// The rights for a copy or a loan to give: the same as its source has now, or only those that are
+// named. This isn't a `Rights?`, since `none` would read as no rights and give them all.
+pub type Grant = same | only(Rights)
 
 // Why a call was refused. A handle that was canceled gets the same answer as one that's someone
 // else's or never existed, so that guessing at numbers reveals nothing.
-pub type Refusal = not_held | unknown_holder
+pub type Refusal = not_held | unknown_holder | missing_right
 
 Refusal is Shown {
   fn text(self) -> LogLine {
     match self {
       :not_held => "the holder has no such handle"
       :unknown_holder => "the table has no such holder"
+      :missing_right => "the handle lacks a right that this needs"
     }
   }
 }
@@ -47,10 +56,22 @@ pub unique type HandleTable<T: Owned> {
   directory: Directory<T>,
   values: Values<T>,
   lineage: Lineage,
+  permits: Permits,
 }
-  // The three books have the same handles.
+  // The books have the same handles.
   claim every id: Id { @lineage.has(id) == (@directory.handle_of(id) is not none) }
   claim every id: Id { @lineage.has(id) == (@values.target_of(id) is not none) }
+  claim every id: Id { @lineage.has(id) or @permits.of(id) == Rights.all() }
+  // A handle never has a right that one it descends from lacks.
+  claim every id: Id {
+    every above: Id {
+      if @lineage.has(id) and @lineage.descends(id, above) {
+        @permits.of(above).has_all(@permits.of(id))
+      }
+    }
+  }
+  // No call changes the rights of a handle that goes on working.
+  claim every pub method except [get] { @keeps_rights(old self) }
   // A table has one mark, which never changes.
   claim @directory.mark == @values.mark
   claim every pub method except [get] { @has_mark_of(old self) }
@@ -81,7 +102,12 @@ pub fn HandleTable.new() -> HandleTable<T> uses Random {
   claim every handle: Handle<T> { not result.works(handle) }
 
   mark = Mark(clock.random_id(Int.max_value()))
-  HandleTable { directory: Directory.new(mark), values: Values.new(mark), lineage: Lineage.new() }
+  HandleTable {
+    directory: Directory.new(mark),
+    values: Values.new(mark),
+    lineage: Lineage.new(),
+    permits: Permits.new(),
+  }
 }
 
 // Reading
@@ -95,6 +121,13 @@ pub fn HandleTable.has(self, holder: Holder<T>, handle: Handle<T>) -> Bool {
   @directory.find(holder, handle) is not none
 }
 
+// Returns a handle's rights, or none if it doesn't work for this holder.
+pub fn HandleTable.rights_of(self, holder: Holder<T>, handle: Handle<T>) -> Rights? {
+  claim result == if handle.owner() == holder { @rights(handle) } else { none }
+
+  @permits.of(try @directory.find(holder, handle))
+}
+
 // Returns the value that a handle reaches, only to be read, or none if the handle doesn't work for
 // this holder.
 pub fn HandleTable.read(self, holder: Holder<T>, handle: Handle<T>) -> read T? {
@@ -102,9 +135,11 @@ pub fn HandleTable.read(self, holder: Holder<T>, handle: Handle<T>) -> read T? {
 }
 
 // Returns the value that a handle reaches, which can be changed in place, or none if the handle
-// doesn't work for this holder.
+// doesn't work for this holder or lacks the right to edit. Just to look at a value, use `read`.
 pub fn HandleTable.get(self, holder: Holder<T>, handle: Handle<T>) -> edit T? {
-  @values.get(try @value_id(holder, handle))
+  id = try @directory.find(holder, handle)
+  if not @permits.of(id).has(:edit) { return none }
+  @values.get(@values.target(id))
 }
 
 // Says which value a handle reaches, or returns none if it doesn't work for this holder.
@@ -199,7 +234,7 @@ pub fn HandleTable.remove_holder(edit self, holder: Holder<T>) -> List<T> fails 
   handed_back
 }
 
-// Stores a value, and gives the holder the first handle to it.
+// Stores a value, and gives the holder the first handle to it, which has every right.
 pub fn HandleTable.insert(edit self, holder: Holder<T>, take value: T) -> Handle<T>
     fails Rejected<T> {
   claim fails == not (old self).has_holder(holder)
@@ -220,17 +255,29 @@ pub fn HandleTable.insert(edit self, holder: Holder<T>, take value: T) -> Handle
     every other: Handle<T> { not @descends(result, other) }
   }
 
+  claim if succeeds { @rights(result) == Rights.all() }
+
   if not @has_holder(holder) { fail Rejected { reason: :unknown_holder, value } }
   id = @lineage.add(none)
   _ = @values.add(id, value)
   @directory.issue(id, holder)
 }
 
-// Gives `to` a new handle to the same value. A holder may copy a handle to itself.
-pub fn HandleTable.copy(edit self, holder: Holder<T>, handle: Handle<T>, to: Holder<T>) -> Handle<T>
-    fails Refusal {
-  claim succeeds == ((old self).has(holder, handle) and (old self).has_holder(to))
-  claim if fails refusal { (refusal is :not_held) == not (old self).has(holder, handle) }
+// Gives `to` a new handle to the same value. A holder may copy a handle to itself. The handle needs
+// the right to copy, and any that are named.
+pub fn HandleTable.copy(
+  edit self,
+  holder: Holder<T>,
+  handle: Handle<T>,
+  to: Holder<T>,
+  rights: Grant = :same,
+) -> Handle<T> fails Refusal {
+  spec is_held = (old self).has(holder, handle)
+  spec is_allowed = (old self).allows_giving(handle, rights)
+
+  claim succeeds == (is_held and is_allowed and (old self).has_holder(to))
+  claim if fails refusal { refusal == first_refusal(is_held, is_allowed) }
+  claim if succeeds { @is_given(result, rights, from: handle) }
   claim if succeeds {
     @adds(old self, result, to) and @reaches(result) == @reaches(handle)
   }
@@ -242,18 +289,33 @@ pub fn HandleTable.copy(edit self, holder: Holder<T>, handle: Handle<T>, to: Hol
   }
 
   source = @directory.find(holder, handle) else fail :not_held
+  given = rights_to_give(@permits.of(source), rights) else fail :missing_right
   if not @has_holder(to) { fail :unknown_holder }
   id = @lineage.add(source)
+  @permits.set(id, given)
   @values.attach(id, @values.target(source))
   @directory.issue(id, to)
 }
 
 // Like `copy`, but the giver also gets a handle that stands for just this branch. Recalling or
-// redirecting that one leaves the giver's other copies alone. Close it when the loan is over.
-pub fn HandleTable.lend(edit self, holder: Holder<T>, handle: Handle<T>, to: Holder<T>) -> Loan<T>
-    fails Refusal {
-  claim succeeds == ((old self).has(holder, handle) and (old self).has_holder(to))
-  claim if fails refusal { (refusal is :not_held) == not (old self).has(holder, handle) }
+// redirecting that one leaves the giver's other copies alone. It has the source's rights, whichever
+// the borrower gets. Close it when the loan is over.
+pub fn HandleTable.lend(
+  edit self,
+  holder: Holder<T>,
+  handle: Handle<T>,
+  to: Holder<T>,
+  rights: Grant = :same,
+) -> Loan<T> fails Refusal {
+  spec is_held = (old self).has(holder, handle)
+  spec is_allowed = (old self).allows_giving(handle, rights)
+
+  claim succeeds == (is_held and is_allowed and (old self).has_holder(to))
+  claim if fails refusal { refusal == first_refusal(is_held, is_allowed) }
+  claim if succeeds {
+    @rights(result.kept) == @rights(handle) and @is_given(result.given, rights, from: handle)
+  }
+
   claim if succeeds { @has(holder, result.kept) and @has(to, result.given) }
   claim if succeeds {
     not (old self).works(result.kept) and not (old self).works(result.given)
@@ -277,22 +339,29 @@ pub fn HandleTable.lend(edit self, holder: Holder<T>, handle: Handle<T>, to: Hol
     }
   }
 
-  if not @has(holder, handle) { fail :not_held }
+  // Neither copy may be refused, or the first could be left behind.
+  held = @rights_of(holder, handle) else fail :not_held
+  if rights_to_give(held, rights) is none { fail :missing_right }
   if not @has_holder(to) { fail :unknown_holder }
   kept = @copy(holder, handle, to: holder)
-  Loan { kept, given: @copy(holder, kept, to) }
+  Loan { kept, given: @copy(holder, kept, to, rights) }
 }
 
 // Moves a handle to `to`, who gets a new number for it. The old number stops working. It's still
-// the same handle, so whoever could recall it still can, and `to` can now recall its copies.
+// the same handle, so it keeps its rights, whoever could recall it still can, and `to` can now
+// recall its copies. The handle needs the right to transfer.
 pub fn HandleTable.transfer(
   edit self,
   holder: Holder<T>,
   handle: Handle<T>,
   to: Holder<T>,
 ) -> Handle<T> fails Refusal {
-  claim succeeds == ((old self).has(holder, handle) and (old self).has_holder(to))
-  claim if fails refusal { (refusal is :not_held) == not (old self).has(holder, handle) }
+  spec is_held = (old self).has(holder, handle)
+  spec is_allowed = (old self).allows(handle, :transfer)
+
+  claim succeeds == (is_held and is_allowed and (old self).has_holder(to))
+  claim if fails refusal { refusal == first_refusal(is_held, is_allowed) }
+  claim if succeeds { @rights(result) == (old self).rights(handle) }
   claim if succeeds {
     @has(to, result) and not (old self).works(result) and not @works(handle)
   }
@@ -312,6 +381,7 @@ pub fn HandleTable.transfer(
   }
 
   id = @directory.find(holder, handle) else fail :not_held
+  if not @permits.of(id).has(:transfer) { fail :missing_right }
   if not @has_holder(to) { fail :unknown_holder }
   @directory.withdraw(id)
   @directory.issue(id, to)
@@ -356,7 +426,8 @@ pub fn HandleTable.recall(edit self, holder: Holder<T>, handle: Handle<T>) -> Li
 
 // Makes every handle that `recall` would cancel reach the substitute instead, under the same
 // number. The handle itself keeps its value. Hands back the values that nobody can reach any more,
-// which includes the substitute if there was nothing to redirect.
+// which includes the substitute if there was nothing to redirect. The handle needs the right to
+// redirect.
 //
 // The substitute is always a new value, and never one that another handle reaches. Otherwise a
 // holder could spread a borrowed value to handles that its giver can't recall.
@@ -366,9 +437,13 @@ pub fn HandleTable.redirect(
   handle: Handle<T>,
   take substitute: T,
 ) -> List<T> fails Rejected<T> {
-  claim succeeds == (old self).has(holder, handle)
+  spec is_held = (old self).has(holder, handle)
+  spec is_allowed = (old self).allows(handle, :redirect)
+
+  claim succeeds == (is_held and is_allowed)
   claim if fails rejected {
-    rejected.reason is :not_held and identical(rejected.value, old substitute)
+    rejected.reason == first_refusal(is_held, is_allowed)
+      and identical(rejected.value, old substitute)
   }
 
   claim if succeeds {
@@ -388,7 +463,20 @@ pub fn HandleTable.redirect(
   }
 
   id = @directory.find(holder, handle) else fail Rejected { reason: :not_held, value: substitute }
+  if not @permits.of(id).has(:redirect) {
+    fail Rejected { reason: :missing_right, value: substitute }
+  }
+
   @values.redirect(@lineage.descendants(id), substitute)
+}
+
+// Returns the rights for a copy of a handle that has `held`, or none if it may not make that copy.
+fn rights_to_give(held: Rights, grant: Grant) -> Rights? {
+  if not held.has(:copy) { return none }
+  match grant {
+    :same => held
+    :only(named) => if held.has_all(named) { named } else { none }
+  }
 }
 
 // This is inline so that proofs know the ids to be live and distinct. A `proved require` for that
@@ -416,6 +504,7 @@ fn HandleTable.remove(edit self, id: Id) -> T? {
 
   @directory.withdraw(id)
   @lineage.remove(id)
+  @permits.forget(id)
   @values.detach(id)
 }
 
@@ -428,7 +517,8 @@ pub proof fn is_stored_while_reached<T: Owned>(handles: HandleTable<T>, value_id
     == any handle: Handle<T> { handles.reaches(handle) == value_id }
 }
 
-// A handle gets its own holder the value that it reaches, and gets anyone else nothing.
+// A handle gets its own holder the value that it reaches, and gets anyone else nothing. It only
+// gets its holder a value that can be changed if it has the right to edit.
 pub proof fn only_serves_its_holder<T: Owned>(
   handles: HandleTable<T>,
   holder: Holder<T>,
@@ -440,7 +530,12 @@ pub proof fn only_serves_its_holder<T: Owned>(
     identical(handles.read(holder, handle), handles.value(value_id))
   }
 
-  claim identical(handles.get(holder, handle), handles.read(holder, handle))
+  claim if handles.allows(handle, :edit) {
+    identical(handles.get(holder, handle), handles.read(holder, handle))
+  } else {
+    handles.get(holder, handle) is none
+  }
+
   claim holder.handle(handle.number).owner() == holder
 }
 
@@ -458,6 +553,39 @@ pub spec fn HandleTable.works(self, handle: Handle<T>) -> Bool {
 // The value that a handle reaches, or none if it doesn't work.
 pub spec fn HandleTable.reaches(self, handle: Handle<T>) -> ValueId<T>? {
   @values.target_of(try @directory.id_of(handle))
+}
+
+// A handle's rights, or none if it doesn't work.
+pub spec fn HandleTable.rights(self, handle: Handle<T>) -> Rights? {
+  @permits.of(try @directory.id_of(handle))
+}
+
+// Whether a handle works, and has a right.
+pub spec fn HandleTable.allows(self, handle: Handle<T>, right: Right) -> Bool {
+  @rights(handle) is some(held) and held.has(right)
+}
+
+// Whether a handle has the right to copy, and each right that's named.
+spec fn HandleTable.allows_giving(self, handle: Handle<T>, grant: Grant) -> Bool {
+  @allows(handle, :copy) and every right: Right {
+    if grant is :only(named) and named.has(right) { @allows(handle, right) }
+  }
+}
+
+// Whether a new handle has just the rights that were named, or else those of its source.
+spec fn HandleTable.is_given(self, handle: Handle<T>, grant: Grant, from: Handle<T>) -> Bool {
+  @rights(handle) == if grant is :only(named) { some(named) } else { @rights(from) }
+}
+
+// The reason that's given for a call on a handle, if it's refused.
+spec fn first_refusal(is_held: Bool, is_allowed: Bool) -> Refusal {
+  if not is_held { :not_held } else if not is_allowed { :missing_right } else { :unknown_holder }
+}
+
+pub spec fn HandleTable.keeps_rights(self, before: HandleTable<T>) -> Bool {
+  every handle: Handle<T> {
+    if before.works(handle) and @works(handle) { @rights(handle) == before.rights(handle) }
+  }
 }
 
 // Whether both handles work, and the first was copied from the second, directly or not. The claims
@@ -544,6 +672,7 @@ spec fn HandleTable.lacks(self, before: HandleTable<T>, ids: [Id]) -> Bool {
       } else {
         @directory.handle_of(id) == before.directory.handle_of(id)
           and @values.target_of(id) == before.values.target_of(id)
+          and @permits.of(id) == before.permits.of(id)
       }
     }
 }

@@ -4,7 +4,7 @@
 // The claims about panics are here, and not in a `must only panic explicitly` line in handles.stet,
 // since the release of a program that imports the package can't prove that line, and would fail.
 import ./books/ids { next_count }
-import ./handles { Handle, HandleTable, Holder, ValueId }
+import ./handles { Grant, Handle, HandleTable, Holder, ValueId }
 
 // Any call on a table, by anyone, with any arguments. A new method needs a case here, or the claims
 // in this file won't cover it. test/every_method.sh checks that none is left out.
@@ -12,8 +12,8 @@ pub type Call<T: Owned> =
   | add_holder
   | remove_holder(Holder<T>)
   | insert(Holder<T>, T)
-  | share(Holder<T>, Handle<T>, Holder<T>)
-  | lend(Holder<T>, Handle<T>, Holder<T>)
+  | share(Holder<T>, Handle<T>, Holder<T>, Grant)
+  | lend(Holder<T>, Handle<T>, Holder<T>, Grant)
   | transfer(Holder<T>, Handle<T>, Holder<T>)
   | close(Holder<T>, Handle<T>)
   | recall(Holder<T>, Handle<T>)
@@ -49,8 +49,8 @@ fn make<T: Owned>(edit store: HandleTable<T>, take call: Call<T>) {
     :add_holder => _ = store.add_holder()
     :remove_holder(holder) => _ = store.remove_holder(holder)
     :insert(holder, value) => _ = store.insert(holder, value)
-    :share(holder, handle, to) => _ = store.copy(holder, handle, to)
-    :lend(holder, handle, to) => _ = store.lend(holder, handle, to)
+    :share(holder, handle, to, grant) => _ = store.copy(holder, handle, to, grant)
+    :lend(holder, handle, to, grant) => _ = store.lend(holder, handle, to, grant)
     :transfer(holder, handle, to) => _ = store.transfer(holder, handle, to)
     :close(holder, handle) => _ = store.close(holder, handle)
     :recall(holder, handle) => _ = store.recall(holder, handle)
@@ -61,7 +61,7 @@ fn make<T: Owned>(edit store: HandleTable<T>, take call: Call<T>) {
     :look(holder, handle, value_id, number) => {
       _ = (store.has_holder(holder), store.has(holder, handle), store.handles_of(holder))
       _ = (store.get(holder, handle) is none, store.value_id(holder, handle), holder.handle(number))
-      _ = store.read(holder, handle) is none
+      _ = (store.read(holder, handle) is none, store.rights_of(holder, handle))
       _ = (store.value_ids(), store.value(value_id) is none, store.holders_of(value_id))
     }
   }
@@ -172,7 +172,7 @@ pub fn insert_call_then_recall(
 }
 
 // An edit through a handle is seen through just the handles that reach the same value, and changes
-// nothing else.
+// nothing else. Without the right to edit, it changes nothing at all.
 pub fn edit_through(
   edit numbers: HandleTable<Int>,
   holder: Holder<Int>,
@@ -182,14 +182,16 @@ pub fn edit_through(
   claim every other: Handle<Int> { numbers.reaches(other) == (old numbers).reaches(other) }
   claim every value_id: ValueId<Int> {
     numbers.value(value_id)
-      == if (old numbers).value_id(holder, handle) == value_id {
-        some(new_value)
-      } else {
-        (old numbers).value(value_id)
-      }
+      == if (old numbers).value_id(holder, handle) == value_id
+          and (old numbers).allows(handle, :edit) {
+            some(new_value)
+          } else {
+            (old numbers).value(value_id)
+          }
   }
 
   claim numbers.keeps_lineage(old numbers)
+  claim numbers.keeps_rights(old numbers)
 
   if edit numbers.get(holder, handle) is some(value) { value = new_value }
 }

@@ -34,6 +34,8 @@ false
 value 1 is reached by [holder 1, holder 2]
 database (busy)
 database (busy)
+[transfer]
+the handle lacks a right that this needs
 hung up on replica
 hung up on database (busy)
 the table has no such holder

@@ -1,6 +1,6 @@
 // Makes each of the package's calls, on values that can't be copied. test/importer.sh releases this
 // in a project of its own, since a release only checks the parts of a package that it reaches.
-import handles { HandleTable }
+import handles { HandleTable, Rights }
 
 unique type Connection { name: Text }
 
@@ -27,6 +27,9 @@ fn main() {
   }
 
   Console.print(connections.read(plugin, loan.given)?.name else "gone")
+  viewer = connections.copy(host, first, to: plugin, rights: :only(Rights.of([:transfer])))
+  if connections.rights_of(plugin, viewer) is some(rights) { Console.print("{rights}") }
+  _ = connections.lend(plugin, viewer, to: host) catch e { Console.print("{e}") }
   hang_up(connections.redirect(host, loan.kept, Connection { name: "replica" }))
   hang_up(connections.recall(host, first))
   hang_up(connections.remove_holder(plugin))
