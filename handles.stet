@@ -70,8 +70,9 @@ pub unique type HandleTable<T: Owned> {
       }
     }
   }
-  // No call changes the rights of a handle that goes on working.
-  claim every pub method except [get] { @keeps_rights(old self) }
+  // A handle never gains a right, and only narrowing takes one from a handle that goes on working.
+  claim every pub method except [get] { @adds_no_rights(old self) }
+  claim every pub method except [get, narrow] { @keeps_rights(old self) }
   // A table has one mark, which never changes.
   claim @directory.mark == @values.mark
   claim every pub method except [get] { @has_mark_of(old self) }
@@ -470,6 +471,27 @@ pub fn HandleTable.redirect(
   @values.redirect(@lineage.descendants(id), substitute)
 }
 
+// Takes some rights away from every handle that `recall` would cancel. They keep their numbers,
+// their values and their other rights. The handle itself keeps all of its own.
+pub fn HandleTable.narrow(edit self, holder: Holder<T>, handle: Handle<T>, without: Rights)
+    fails Refusal {
+  claim succeeds == (old self).has(holder, handle)
+  claim if fails refusal { refusal is :not_held }
+  claim every other: Handle<T> { @reaches(other) == (old self).reaches(other) }
+  claim if succeeds {
+    every other: Handle<T> {
+      every right: Right {
+        @allows(other, right)
+          == ((old self).allows(other, right)
+            and not (without.has(right) and (old self).descends(other, handle)))
+      }
+    }
+  }
+
+  id = @directory.find(holder, handle) else fail :not_held
+  @permits.narrow(@lineage.descendants(id), without)
+}
+
 // Returns the rights for a copy of a handle that has `held`, or none if it may not make that copy.
 fn rights_to_give(held: Rights, grant: Grant) -> Rights? {
   if not held.has(:copy) { return none }
@@ -585,6 +607,14 @@ spec fn first_refusal(is_held: Bool, is_allowed: Bool) -> Refusal {
 pub spec fn HandleTable.keeps_rights(self, before: HandleTable<T>) -> Bool {
   every handle: Handle<T> {
     if before.works(handle) and @works(handle) { @rights(handle) == before.rights(handle) }
+  }
+}
+
+pub spec fn HandleTable.adds_no_rights(self, before: HandleTable<T>) -> Bool {
+  every handle: Handle<T> {
+    every right: Right {
+      if before.works(handle) and @allows(handle, right) { before.allows(handle, right) }
+    }
   }
 }
 

@@ -301,12 +301,13 @@ test "every call refuses another table's holders, handles and value ids" {
     each((theirs.host, theirs.report), (theirs.host, ours.report), (ours.host, theirs.report))
 
   expect documents.get(holder, handle) is none and documents.value_id(holder, handle) is none
-  expect documents.read(holder, handle) is none
+  expect documents.read(holder, handle) is none and documents.rights_of(holder, handle) is none
   expect documents.copy(holder, handle, to: ours.plugin) fails :not_held
   expect documents.lend(holder, handle, to: ours.plugin) fails :not_held
   expect documents.transfer(holder, handle, to: ours.plugin) fails :not_held
   expect documents.close(holder, handle) fails :not_held
   expect documents.recall(holder, handle) fails :not_held
+  expect documents.narrow(holder, handle, without: Rights.all()) fails :not_held
   expect documents.redirect(holder, handle, "forged") fails Rejected { reason: :not_held, .. }
 
   expect not documents.has_holder(theirs.host) and documents.handles_of(theirs.host).is_empty()

@@ -4,7 +4,7 @@
 // The claims about panics are here, and not in a `must only panic explicitly` line in handles.stet,
 // since the release of a program that imports the package can't prove that line, and would fail.
 import ./books/ids { next_count }
-import ./handles { Grant, Handle, HandleTable, Holder, ValueId }
+import ./handles { Grant, Handle, HandleTable, Holder, Rights, ValueId }
 
 // Any call on a table, by anyone, with any arguments. A new method needs a case here, or the claims
 // in this file won't cover it. test/every_method.sh checks that none is left out.
@@ -18,6 +18,7 @@ pub type Call<T: Owned> =
   | close(Holder<T>, Handle<T>)
   | recall(Holder<T>, Handle<T>)
   | redirect(Holder<T>, Handle<T>, T)
+  | narrow(Holder<T>, Handle<T>, Rights)
   | overwrite(Holder<T>, Handle<T>, T)
   | look(Holder<T>, Handle<T>, ValueId<T>, Int)
 
@@ -55,6 +56,7 @@ fn make<T: Owned>(edit store: HandleTable<T>, take call: Call<T>) {
     :close(holder, handle) => _ = store.close(holder, handle)
     :recall(holder, handle) => _ = store.recall(holder, handle)
     :redirect(holder, handle, substitute) => _ = store.redirect(holder, handle, substitute)
+    :narrow(holder, handle, taken) => store.narrow(holder, handle, taken)
     :overwrite(holder, handle, new_value) => if edit store.get(holder, handle) is some(value) {
       value = new_value
     }

@@ -26,5 +26,25 @@ pub fn Permits.set(edit self, id: Id, given: Rights) {
   if given == Rights.all() { @limited.swap_remove(id) } else { @limited[id] = given }
 }
 
+// Takes some rights away from each of these handles.
+pub fn Permits.narrow(edit self, ids: [Id], taken: Rights) {
+  claim every id: Id {
+    @of(id) == if ids.has(id) { (old self).of(id).without(taken) } else { (old self).of(id) }
+  }
+
+  for done, id in ids {
+    invariant every other: Id {
+      @of(other)
+        == if ids[..done].has(other) {
+          (old self).of(other).without(taken)
+        } else {
+          (old self).of(other)
+        }
+    }
+
+    @set(id, @of(id).without(taken))
+  }
+}
+
 // Gives back the room that a handle took, once it's gone.
 pub fn Permits.forget(edit self, id: Id) { @set(id, Rights.all()) }

@@ -36,6 +36,7 @@ database (busy)
 database (busy)
 [transfer]
 the handle lacks a right that this needs
+[transfer, redirect]
 hung up on replica
 hung up on database (busy)
 the table has no such holder

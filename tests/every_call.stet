@@ -30,6 +30,8 @@ fn main() {
   viewer = connections.copy(host, first, to: plugin, rights: :only(Rights.of([:transfer])))
   if connections.rights_of(plugin, viewer) is some(rights) { Console.print("{rights}") }
   _ = connections.lend(plugin, viewer, to: host) catch e { Console.print("{e}") }
+  connections.narrow(host, first, without: Rights.of([:edit, :copy]))
+  if connections.rights_of(host, moved) is some(rights) { Console.print("{rights}") }
   hang_up(connections.redirect(host, loan.kept, Connection { name: "replica" }))
   hang_up(connections.recall(host, first))
   hang_up(connections.remove_holder(plugin))

@@ -75,6 +75,7 @@ test "a handle that isn't held is refused first, then a missing right, then the 
   expect documents.copy(plugin, given, to: helper) fails :missing_right
   expect documents.copy(host, draft, to: helper) fails :unknown_holder
   expect documents.copy(host, given, to: helper) fails :not_held
+  expect documents.narrow(host, given, without: Rights.all()) fails :not_held
 
   _ = documents.recall(host, draft)
   expect documents.copy(plugin, given, to: helper) fails :not_held
@@ -87,4 +88,71 @@ test "only the rights of the handle that's presented count" {
   expect not overwrite(edit documents, host, weak, "final")
   expect documents.copy(host, weak, to: plugin) fails :missing_right
   expect documents.rights_of(host, draft) == Rights.all()
+}
+
+test "narrowing reaches past a close and a transfer, and no further than its branch" {
+  var documents = HandleTable<Text>.new()
+  Cast { host, plugin, helper, draft } = set_up(edit documents)
+  loan = documents.lend(host, draft, to: plugin)
+  sibling = documents.copy(host, draft, to: helper)
+  passed_on = documents.copy(plugin, loan.given, to: helper)
+  _ = documents.close(plugin, loan.given)
+  moved = documents.transfer(helper, passed_on, to: plugin)
+  expect [loan.kept, sibling, passed_on, moved].map(handle => handle.number) == [2, 1, 2, 2]
+
+  documents.narrow(host, loan.kept, without: Rights.of([:edit, :transfer]))
+  expect documents.rights_of(plugin, moved) == Rights.of([:copy, :redirect])
+  expect documents.read(plugin, moved) == "draft"
+  expect documents.rights_of(host, draft) == Rights.all()
+  expect documents.rights_of(host, loan.kept) == Rights.all()
+  expect documents.rights_of(helper, sibling) == Rights.all()
+
+  later = documents.copy(host, loan.kept, to: plugin)
+  expect later == plugin.handle(3) and documents.rights_of(plugin, later) == Rights.all()
+  expect not overwrite(edit documents, plugin, moved, "defaced")
+}
+
+test "a redirected handle keeps its rights, and can be narrowed" {
+  var documents = HandleTable<Text>.new()
+  Cast { host, plugin, helper, draft } = set_up(edit documents)
+  loan = documents.lend(host, draft, to: plugin, rights: only([:edit, :copy]))
+  passed_on = documents.copy(plugin, loan.given, to: helper, rights: only([]))
+  expect documents.redirect(host, loan.kept, "redacted").is_empty()
+  expect overwrite(edit documents, plugin, loan.given, "notes")
+  expect not overwrite(edit documents, helper, passed_on, "defaced")
+  expect documents.read(helper, passed_on) == "notes" and documents.read(host, draft) == "draft"
+
+  documents.narrow(host, loan.kept, without: Rights.of([:copy]))
+  expect documents.copy(plugin, loan.given, to: helper) fails :missing_right
+  expect documents.read(helper, passed_on) == "notes"
+  expect documents.recall(plugin, loan.given).is_empty() and not documents.has(helper, passed_on)
+  expect documents.recall(host, loan.kept) == ["notes"]
+}
+
+test "a handle that can only be transferred has one holder at a time, until it's narrowed" {
+  var documents = HandleTable<Text>.new()
+  Cast { host, plugin, helper, draft } = set_up(edit documents)
+  given = documents.copy(host, draft, to: plugin, rights: only([:transfer]))
+  moved = documents.transfer(plugin, given, to: helper)
+  expect moved == helper.handle(1) and documents.rights_of(helper, moved) == Rights.of([:transfer])
+  expect documents.copy(helper, moved, to: plugin) fails :missing_right
+  expect documents.rights_of(plugin, given) is none
+
+  for _ in 0..2 {
+    documents.narrow(host, draft, without: Rights.of([:transfer]))
+  }
+
+  expect documents.transfer(helper, moved, to: plugin) fails :missing_right
+  expect documents.read(helper, moved) == "draft"
+}
+
+test "a handle can narrow its copies, whatever rights it has left itself" {
+  var documents = HandleTable<Text>.new()
+  Cast { host, plugin, helper, draft } = set_up(edit documents)
+  given = documents.copy(host, draft, to: plugin)
+  passed_on = documents.copy(plugin, given, to: helper)
+  documents.narrow(host, draft, without: Rights.of([:copy, :transfer, :redirect]))
+  documents.narrow(plugin, given, without: Rights.all())
+  expect documents.rights_of(plugin, given) == Rights.of([:edit])
+  expect documents.rights_of(helper, passed_on) == Rights.of([])
 }
