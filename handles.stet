@@ -170,26 +170,34 @@ pub fn HandleTable.value_ids(self) -> List<ValueId<T>> {
 pub fn HandleTable.value(self, value_id: ValueId<T>) -> read T? { @values.get(value_id) }
 
 // Lists everyone who can still reach a value, once each, in the order that they were added. The
-// list is empty if the value has been handed back.
-pub fn HandleTable.holders_of(self, value_id: ValueId<T>) -> List<Holder<T>> {
+// list is empty if the value has been handed back. If a right is named, only the handles that have
+// it count.
+pub fn HandleTable.holders_of(
+  self,
+  value_id: ValueId<T>,
+  able_to: Right? = none,
+) -> List<Holder<T>> {
   claim every handle: Handle<T> {
-    if @reaches(handle) == value_id { result.has(handle.owner()) }
+    if @reaches_with(handle, value_id, able_to) { result.has(handle.owner()) }
   }
 
   claim every holder in result {
-    any handle: Handle<T> { handle.owner() == holder and @reaches(handle) == value_id }
+    any handle: Handle<T> {
+      handle.owner() == holder and @reaches_with(handle, value_id, able_to)
+    }
   }
 
   claim every at in 1..result.size { result[at - 1] < result[at] }
 
-  ids = @values.reaching(value_id)
+  var ids = @values.reaching(value_id)
+  if able_to is some(right) { ids.retain(id => @permits.of(id).has(right)) }
   holders = ids.map(id => @directory.holder_of(id))
 
   // This names the handle by which each of those holders reaches the value.
   prove every at, id in ids {
     @directory.handle_of(id) is some(handle)
       and handle.owner() == holders[at]
-      and @reaches(handle) == value_id
+      and @reaches_with(handle, value_id, able_to)
   }
 
   Set.of(holders).keys().sorted()
@@ -585,6 +593,16 @@ pub spec fn HandleTable.rights(self, handle: Handle<T>) -> Rights? {
 // Whether a handle works, and has a right.
 pub spec fn HandleTable.allows(self, handle: Handle<T>, right: Right) -> Bool {
   @rights(handle) is some(held) and held.has(right)
+}
+
+// Whether a handle reaches a value, and has the right if one is named.
+spec fn HandleTable.reaches_with(
+  self,
+  handle: Handle<T>,
+  value_id: ValueId<T>,
+  right: Right?,
+) -> Bool {
+  @reaches(handle) == value_id and if right is some(needed) { @allows(handle, needed) }
 }
 
 // Whether a handle has the right to copy, and each right that's named.

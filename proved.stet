@@ -4,7 +4,7 @@
 // The claims about panics are here, and not in a `must only panic explicitly` line in handles.stet,
 // since the release of a program that imports the package can't prove that line, and would fail.
 import ./books/ids { next_count }
-import ./handles { Grant, Handle, HandleTable, Holder, Rights, ValueId }
+import ./handles { Grant, Handle, HandleTable, Holder, Right, Rights, ValueId }
 
 // Any call on a table, by anyone, with any arguments. A new method needs a case here, or the claims
 // in this file won't cover it. test/every_method.sh checks that none is left out.
@@ -20,7 +20,7 @@ pub type Call<T: Owned> =
   | redirect(Holder<T>, Handle<T>, T)
   | narrow(Holder<T>, Handle<T>, Rights)
   | overwrite(Holder<T>, Handle<T>, T)
-  | look(Holder<T>, Handle<T>, ValueId<T>, Int)
+  | look(Holder<T>, Handle<T>, ValueId<T>, Int, Right?)
 
 fn make<T: Owned>(edit store: HandleTable<T>, take call: Call<T>) {
   claim never panics except [next_count]
@@ -60,11 +60,11 @@ fn make<T: Owned>(edit store: HandleTable<T>, take call: Call<T>) {
     :overwrite(holder, handle, new_value) => if edit store.get(holder, handle) is some(value) {
       value = new_value
     }
-    :look(holder, handle, value_id, number) => {
+    :look(holder, handle, value_id, number, right) => {
       _ = (store.has_holder(holder), store.has(holder, handle), store.handles_of(holder))
       _ = (store.get(holder, handle) is none, store.value_id(holder, handle), holder.handle(number))
       _ = (store.read(holder, handle) is none, store.rights_of(holder, handle))
-      _ = (store.value_ids(), store.value(value_id) is none, store.holders_of(value_id))
+      _ = (store.value_ids(), store.value(value_id) is none, store.holders_of(value_id, right))
     }
   }
 }

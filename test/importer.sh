@@ -37,6 +37,7 @@ database (busy)
 [transfer]
 the handle lacks a right that this needs
 [transfer, redirect]
+[holder 1] can edit
 hung up on replica
 hung up on database (busy)
 the table has no such holder

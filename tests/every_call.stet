@@ -32,6 +32,7 @@ fn main() {
   _ = connections.lend(plugin, viewer, to: host) catch e { Console.print("{e}") }
   connections.narrow(host, first, without: Rights.of([:edit, :copy]))
   if connections.rights_of(host, moved) is some(rights) { Console.print("{rights}") }
+  Console.print("{connections.holders_of(connections.value_ids()[0], able_to: :edit)} can edit")
   hang_up(connections.redirect(host, loan.kept, Connection { name: "replica" }))
   hang_up(connections.recall(host, first))
   hang_up(connections.remove_holder(plugin))

@@ -43,6 +43,7 @@ test "a handle with no rights can only read, recall and close" {
   }
 
   expect documents.recall(plugin, given).is_empty() and documents.handles_of(plugin) == [given]
+  expect documents.holders_of(try documents.value_id(host, draft)) == [host, plugin]
   expect overwrite(edit documents, host, draft, "final")
   expect documents.read(plugin, given) == "final"
   expect documents.close(host, draft) is none
@@ -106,9 +107,12 @@ test "narrowing reaches past a close and a transfer, and no further than its bra
   expect documents.rights_of(host, draft) == Rights.all()
   expect documents.rights_of(host, loan.kept) == Rights.all()
   expect documents.rights_of(helper, sibling) == Rights.all()
+  draft_id = try documents.value_id(host, draft)
+  expect documents.holders_of(draft_id, able_to: :edit) == [host, helper]
 
   later = documents.copy(host, loan.kept, to: plugin)
   expect later == plugin.handle(3) and documents.rights_of(plugin, later) == Rights.all()
+  expect documents.holders_of(draft_id, able_to: :edit) == [host, plugin, helper]
   expect not overwrite(edit documents, plugin, moved, "defaced")
 }
 
@@ -121,6 +125,8 @@ test "a redirected handle keeps its rights, and can be narrowed" {
   expect overwrite(edit documents, plugin, loan.given, "notes")
   expect not overwrite(edit documents, helper, passed_on, "defaced")
   expect documents.read(helper, passed_on) == "notes" and documents.read(host, draft) == "draft"
+  editors = documents.value_ids().map(value_id => documents.holders_of(value_id, able_to: :edit))
+  expect editors == [[host], [plugin]]
 
   documents.narrow(host, loan.kept, without: Rights.of([:copy]))
   expect documents.copy(plugin, loan.given, to: helper) fails :missing_right
