@@ -1,12 +1,20 @@
 // Compares the table with a slow model that's written from the spec's words. The model forgets
 // nothing: it keeps every handle that there has ever been, with the one that it was copied from.
-import handles { Handle, HandleTable, Holder, Loan, Refusal, Rejected }
+import handles { Grant, Handle, HandleTable, Holder, Loan, Refusal, Rejected, Right, Rights }
 import random
 
 // A holder's position in the order that they were added.
 type Who = Size
 
-data Record { holder: Who, number: Int, value: Int, source: Size?, works: Bool = true }
+data Record {
+  holder: Who,
+  number: Int,
+  value: Int,
+  source: Size?,
+  rights: List<Right>,
+  works: Bool = true,
+}
+
 data Member { last_number: Int = 0, is_present: Bool = true }
 data Model { records: List<Record> = [], members: List<Member> = [], unreturned: List<Int> = [] }
 
@@ -25,9 +33,9 @@ fn Model.next_number(edit self, holder: Who) -> Int {
   @members[holder].last_number
 }
 
-fn Model.add(edit self, holder: Who, value: Int, source: Size?) -> Size {
+fn Model.add(edit self, holder: Who, value: Int, source: Size?, rights: [Right]) -> Size {
   number = @next_number(holder)
-  @records.push(Record { holder, number, value, source })
+  @records.push(Record { holder, number, value, source, rights })
   @records.size - 1
 }
 
@@ -48,16 +56,30 @@ type Action =
   | close
   | recall
   | redirect
+  | narrow
 
-// `caller` presents the handle that `owner` knows by `number`.
-data Step { action: Action, caller: Who, owner: Who, number: Int, to: Who }
+// `caller` presents the handle that `owner` knows by `number`. `named` is the rights to give, or to
+// take away.
+data Step { action: Action, caller: Who, owner: Who, number: Int, to: Who, named: List<Right>? }
+
+fn Step.rights_needed(self) -> List<Right> {
+  match @action {
+    :share | :lend => [Right.copy] + (@named else [])
+    :transfer => [:transfer]
+    :redirect => [:redirect]
+    :add_holder | :remove_holder | :insert | :close | :recall | :narrow => []
+  }
+}
 
 // What a call did: why it was refused, the handles that it made, and the values that it handed
 // back.
 data Outcome { refusal: Refusal? = none, made: List<(Int, Int)> = [], handed_back: List<Int> = [] }
 
 fn Model.refusal(self, step: Step) -> Refusal? {
-  is_held = step.caller == step.owner and @find(step.caller, step.number) is not none
+  held = @find(step.caller, step.number)
+  is_held = step.caller == step.owner and held is not none
+  is_allowed =
+    held is some(at) and step.rights_needed().all(right => @records[at].rights.has(right))
   match step.action {
     :add_holder => none
     :remove_holder | :insert => if @members[step.caller].is_present {
@@ -66,8 +88,9 @@ fn Model.refusal(self, step: Step) -> Refusal? {
       :unknown_holder
     }
     _ if not is_held => :not_held
+    _ if not is_allowed => :missing_right
     :share | :lend | :transfer => if @members[step.to].is_present { none } else { :unknown_holder }
-    :close | :recall | :redirect => none
+    :close | :recall | :redirect | :narrow => none
   }
 }
 
@@ -82,11 +105,15 @@ fn Model.change(edit self, step: Step, new_value: Int) -> List<Size> {
         if record.holder == step.caller { record.works = false }
       }
     }
-    (:insert, _) => return [@add(step.caller, new_value, none)]
-    (:share, some(at)) => return [@add(step.to, @records[at].value, at)]
+    (:insert, _) => return [@add(step.caller, new_value, none, Right.all)]
+    (:share, some(at)) => {
+      Record { value, rights, .. } = copy @records[at]
+      return [@add(step.to, value, at, step.named else rights)]
+    }
     (:lend, some(at)) => {
-      kept = @add(step.caller, @records[at].value, at)
-      return [kept, @add(step.to, @records[at].value, kept)]
+      Record { value, rights, .. } = copy @records[at]
+      kept = @add(step.caller, value, at, rights)
+      return [kept, @add(step.to, value, kept, step.named else rights)]
     }
     (:transfer, some(at)) => {
       number = @next_number(step.to)
@@ -99,6 +126,11 @@ fn Model.change(edit self, step: Step, new_value: Int) -> List<Size> {
     }
     (:redirect, some(at)) => for other in 0..@records.size {
       if @descends(other, at) { @records[other].value = new_value }
+    }
+    (:narrow, some(at)) => for other in 0..@records.size {
+      if @descends(other, at) {
+        for taken in step.named else [] { @records[other].rights.retain(right => right != taken) }
+      }
     }
     (_, none) => panic("a step without a handle is refused")
   }
@@ -140,6 +172,7 @@ fn Real.call(edit self, step: Step, new_value: Int) -> Outcome {
   caller = @holders[step.caller]
   handle = @holders[step.owner].handle(step.number)
   to = @holders[step.to]
+  grant: Grant = if step.named is some(named) { :only(Rights.of(named)) } else { :same }
   match step.action {
     :add_holder => {
       @holders.push(@tickets.add_holder())
@@ -147,9 +180,9 @@ fn Real.call(edit self, step: Step, new_value: Int) -> Outcome {
     }
     :remove_holder => returned(@tickets.remove_holder(caller))
     :insert => @made([@tickets.insert(caller, Ticket { number: new_value })])
-    :share => @made([@tickets.copy(caller, handle, to)])
+    :share => @made([@tickets.copy(caller, handle, to, grant)])
     :lend => {
-      Loan { kept, given } = @tickets.lend(caller, handle, to)
+      Loan { kept, given } = @tickets.lend(caller, handle, to, grant)
       @made([kept, given])
     }
     :transfer => @made([@tickets.transfer(caller, handle, to)])
@@ -160,6 +193,10 @@ fn Real.call(edit self, step: Step, new_value: Int) -> Outcome {
     }
     :recall => returned(@tickets.recall(caller, handle))
     :redirect => returned(@tickets.redirect(caller, handle, Ticket { number: new_value }))
+    :narrow => {
+      @tickets.narrow(caller, handle, without: Rights.of(step.named else []))
+      Outcome {}
+    }
   }
 }
 
@@ -175,15 +212,22 @@ fn Real.run(edit self, step: Step, new_value: Int) -> Outcome {
   }
 }
 
+fn Real.holders_in(self, records: [Record]) -> List<Holder<Ticket>> {
+  Set.of(records.map(record => record.holder)).keys().sorted().map(who => @holders[who])
+}
+
 // Tries every number that each holder has ever had, and reads every list.
 fn expect_same_state(real: Real, model: Model) {
   for who, holder in real.holders {
     var working = List<Handle<Ticket>>()
     for number in 0..=model.members[who].last_number + 1 {
-      expected = model.find(who, number).map(at => model.records[at].value)
-      expect real.tickets.read(holder, holder.handle(number))?.number == expected
-      expect real.tickets.get(holder, holder.handle(number))?.number == expected
-      if expected is not none { working.push(holder.handle(number)) }
+      handle = holder.handle(number)
+      record = model.find(who, number).map(at => model.records[at])
+      can_edit = record is some(found) and found.rights.has(:edit)
+      expect real.tickets.read(holder, handle)?.number == record?.value
+      expect real.tickets.get(holder, handle)?.number == if can_edit { record?.value } else { none }
+      expect real.tickets.rights_of(holder, handle) == record.map(found => Rights.of(found.rights))
+      if record is not none { working.push(handle) }
     }
 
     expect real.tickets.handles_of(holder) == working
@@ -193,10 +237,13 @@ fn expect_same_state(real: Real, model: Model) {
   value_ids = real.tickets.value_ids()
   expect value_ids.size == model.unreturned.size
   for at, value in model.unreturned {
-    holders = model.records.filter(r => r.works and r.value == value).map(r => r.holder)
+    reaching = model.records.filter(r => r.works and r.value == value)
     expect real.tickets.value(value_ids[at])?.number == value
-    expect real.tickets.holders_of(value_ids[at])
-      == Set.of(holders).keys().sorted().map(who => real.holders[who])
+    expect real.tickets.holders_of(value_ids[at]) == real.holders_in(reaching)
+    for right in Right.all {
+      expect real.tickets.holders_of(value_ids[at], able_to: right)
+        == real.holders_in(reaching.filter(r => r.rights.has(right)))
+    }
   }
 }
 
@@ -205,28 +252,45 @@ table Action.weight(self) -> Size {
   :share                        => 12
   :close                        => 6
   :lend or :transfer            => 3
+  :narrow                       => 3
   :insert or :redirect          => 2
   :recall                       => 2
   :add_holder or :remove_holder => 1
 }
 
+// Gives most of the rights, or takes away a few, so that a branch can go on growing.
+fn draw_rights(edit rng: random.Rng, action: Action) -> List<Right>? {
+  if action is :narrow { return Right.all.filter(_ => rng.below(4) == 0) }
+  if rng.below(2) == 0 { Right.all.filter(_ => rng.below(4) > 0) } else { none }
+}
+
 // Most steps use a handle that works. The rest use any caller, owner and number.
-fn draw_step(edit rng: random.Rng, model: Model) -> Step {
-  actions = Action.all.flat_map(action => List.filled(action.weight(), action))
+fn draw_step(edit rng: random.Rng, model: Model, names_rights: Bool) -> Step {
+  var actions = Action.all.flat_map(action => List.filled(action.weight(), action))
+  actions.retain(action => names_rights or action is not :narrow)
   action = actions[rng.below(actions.size)]
+  named = if names_rights { draw_rights(edit rng, action) } else { none }
   to = rng.below(model.members.size)
   working = model.records.filter(record => record.works)
   if not working.is_empty() and rng.below(8) > 0 {
     Record { holder, number, .. } = working[rng.below(working.size)]
-    return Step { action, caller: holder, owner: holder, number, to }
+    return Step { action, caller: holder, owner: holder, number, to, named }
   }
 
   caller = rng.below(model.members.size)
   owner = if rng.below(2) == 0 { caller } else { rng.below(model.members.size) }
-  Step { action, caller, owner, number: rng.below(model.members[owner].last_number + 2), to }
+  Step { action, caller, owner, number: rng.below(model.members[owner].last_number + 2), to, named }
 }
 
 test "the table agrees with a model that forgets nothing" (seed: u64) {
+  expect_agreement(seed, names_rights: false)
+}
+
+test "the table agrees with the model when rights are named and taken away" (seed: u64) {
+  expect_agreement(seed, names_rights: true)
+}
+
+fn expect_agreement(seed: u64, names_rights: Bool) {
   var rng = random.new(seed), real = Real { tickets: HandleTable.new() }, model = Model {}
   for _ in 0..5 {
     real.holders.push(real.tickets.add_holder())
@@ -236,7 +300,7 @@ test "the table agrees with a model that forgets nothing" (seed: u64) {
   // Each step has its own number to store, so a value that comes back twice or never is noticed.
   var handed_back = List<Int>()
   for new_value in 0..150 {
-    step = draw_step(edit rng, model)
+    step = draw_step(edit rng, model, names_rights)
     outcome = model.run(step, new_value)
     expect real.run(step, new_value) == outcome
     expect_same_state(real, model)
