@@ -1,6 +1,6 @@
 // Runs the table on a million handles, in the shapes that would overflow the stack or take
 // quadratic time in a simpler design, and prints how long each takes.
-import handles { Handle, HandleTable, Holder }
+import handles { Handle, HandleTable, Holder, Rights }
 
 const count = 1_000_000
 
@@ -24,6 +24,17 @@ fn deep_chain(edit scene: Scene) {
   _ = scene.chain(count)
   _ = scene.numbers.redirect(scene.host, scene.root, 2)
   confirm(scene.numbers.recall(scene.host, scene.root) == [2])
+}
+
+// Asking for a handle's rights mustn't walk up the chain.
+fn narrowed_chain(edit scene: Scene) {
+  last = scene.chain(count)[count - 1]
+  scene.numbers.narrow(scene.host, scene.root, without: Rights.of([:edit]))
+  left = Rights.of([:copy, :transfer, :redirect])
+  for _ in 0..count { confirm(scene.numbers.rights_of(scene.plugin, last) == left) }
+  confirm(scene.numbers.get(scene.plugin, last) is none)
+  confirm(scene.numbers.holders_of(scene.numbers.value_ids()[0], able_to: :edit) == [scene.host])
+  _ = scene.numbers.recall(scene.host, scene.root)
 }
 
 fn wide_fan(edit scene: Scene) {
@@ -56,6 +67,18 @@ fn small_recalls_in_a_large_table(edit scene: Scene) {
   }
 }
 
+// Nor must a small narrowing.
+fn small_narrowings_in_a_large_table(edit scene: Scene) {
+  loans =
+    List.filled_by(count / 2, _ => scene.numbers.lend(scene.host, scene.root, to: scene.plugin))
+  for loan in loans {
+    scene.numbers.narrow(scene.host, loan.kept, without: Rights.all())
+    confirm(scene.numbers.rights_of(scene.plugin, loan.given) == Rights.of([]))
+  }
+
+  _ = scene.numbers.recall(scene.host, scene.root)
+}
+
 // Every shape ends with the root as the only handle.
 fn measure<E>(title: Str, shape: fn(edit Scene) fails E) {
   var numbers = HandleTable<Int>.new()
@@ -72,7 +95,9 @@ fn measure<E>(title: Str, shape: fn(edit Scene) fails E) {
 
 fn main() {
   measure("a deep chain", deep_chain)
+  measure("a deep chain that's narrowed", narrowed_chain)
   measure("a wide fan", wide_fan)
   measure("a fan below a closing chain", fan_below_a_closing_chain)
   measure("small recalls in a large table", small_recalls_in_a_large_table)
+  measure("small narrowings in a large table", small_narrowings_in_a_large_table)
 }

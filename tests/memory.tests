@@ -1,6 +1,6 @@
 // A host bounds a plug-in's memory by a quota on its handles. That only works if the table's memory
 // depends on how many handles work at once, and not on how many there have been.
-import handles { Handle, HandleTable, Holder }
+import handles { Grant, Handle, HandleTable, Holder, Rights }
 import tasks
 
 const rounds = 250
@@ -11,11 +11,12 @@ const burst = 2000
 const limits = tasks.Limits { memory: 4 << 20 }
 
 test "a plug-in can't fill memory by making copies and recalling them" {
+  rights: Grant = each(Grant.same, Grant.only(Rights.of([:copy])))
   tasks.isolated(limits: limits, () => {
     var numbers = HandleTable<Int>.new()
     host = numbers.add_holder()
     plugin = numbers.add_holder()
-    given = numbers.copy(host, numbers.insert(host, 1), to: plugin)
+    given = numbers.copy(host, numbers.insert(host, 1), to: plugin, rights)
     for _ in 0..rounds {
       source = numbers.copy(plugin, given, to: plugin)
       for _ in 0..burst { _ = numbers.copy(plugin, source, to: plugin) }
