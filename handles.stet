@@ -192,6 +192,17 @@ pub fn HandleTable.holders_of(
   var ids = @values.reaching(value_id)
   if able_to is some(right) { ids.retain(id => @permits.of(id).has(right)) }
   holders = ids.map(id => @directory.holder_of(id))
+  prove every id: Id {
+    if @values.target_of(id) == value_id
+        and (if able_to is some(right) { @permits.of(id).has(right) }) {
+      ids.has(id)
+    }
+  }
+
+  prove every id in ids { holders.has(@directory.holder_of(id)) }
+  prove every handle: Handle<T> {
+    if @reaches_with(handle, value_id, able_to) { holders.has(handle.owner()) }
+  }
 
   // This names the handle by which each of those holders reaches the value.
   prove every at, id in ids {
@@ -497,6 +508,18 @@ pub fn HandleTable.narrow(edit self, holder: Holder<T>, handle: Handle<T>, witho
   }
 
   id = @directory.find(holder, handle) else fail :not_held
+
+  // Whatever lies below a handle that loses a right is in the branch too, and loses it as well.
+  prove every below: Id {
+    every above: Id {
+      if @lineage.descends(below, above) and @lineage.descends(above, id) {
+        @lineage.descends(below, id)
+      }
+    }
+  } by {
+    lineage.descends_through(@lineage, below, above, id)
+  }
+
   @permits.narrow(@lineage.descendants(id), without)
 }
 

@@ -212,3 +212,14 @@ proof fn reaches_descendant(lineage: Lineage, branch: [Id], top: Id, id: Id) {
 
   if lineage.parent_of(id) is some(parent) { reaches_descendant(lineage, branch, top, parent) }
 }
+
+// What descends from one of a handle's descendants also descends from the handle.
+pub proof fn descends_through(lineage: Lineage, id: Id, middle: Id, top: Id) {
+  require lineage.has(top)
+  decreases Int(id) - Int.min_value()
+  claim if lineage.descends(id, middle) and lineage.descends(middle, top) {
+    lineage.descends(id, top)
+  }
+
+  if lineage.parent_of(id) is some(parent) { descends_through(lineage, parent, middle, top) }
+}
