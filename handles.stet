@@ -592,6 +592,18 @@ pub proof fn only_serves_its_holder<T: Owned>(
   claim holder.handle(handle.number).owner() == holder
 }
 
+// A handle never has a right that one it descends from lacks.
+pub proof fn has_no_more_than_its_ancestors<T: Owned>(
+  handles: HandleTable<T>,
+  handle: Handle<T>,
+  ancestor: Handle<T>,
+  right: Right,
+) {
+  claim if handles.descends(handle, ancestor) and handles.allows(handle, right) {
+    handles.allows(ancestor, right)
+  }
+}
+
 // Definitions that the claims are written in, which are never compiled
 
 pub spec fn HandleTable.has_mark_of(self, other: HandleTable<T>) -> Bool {

@@ -22,6 +22,17 @@ pub type Call<T: Owned> =
   | overwrite(Holder<T>, Handle<T>, T)
   | look(Holder<T>, Handle<T>, ValueId<T>, Int, Right?)
 
+// The caller and the handle that it presents, for a call that acts through one.
+fn Call.presents(self) -> (Holder<T>, Handle<T>)? {
+  match self {
+    :add_holder | :remove_holder(_) | :insert(_, _) | :look(_, _, _, _, _) => none
+    :share(holder, handle, _, _) | :lend(holder, handle, _, _) => (holder, handle)
+    :transfer(holder, handle, _) | :narrow(holder, handle, _) => (holder, handle)
+    :close(holder, handle) | :recall(holder, handle) => (holder, handle)
+    :redirect(holder, handle, _) | :overwrite(holder, handle, _) => (holder, handle)
+  }
+}
+
 fn make<T: Owned>(edit store: HandleTable<T>, take call: Call<T>) {
   claim never panics except [next_count]
   claim store.has_mark_of(old store)
@@ -43,6 +54,25 @@ fn make<T: Owned>(edit store: HandleTable<T>, take call: Call<T>) {
         and is_root(old store, first)
         and controls(old store, first) {
       controls(store, first)
+    }
+  }
+
+  // A right to a value that was already in the table only spreads from a caller who has it.
+  claim every handle: Handle<T> {
+    every right: Right {
+      if store.reaches(handle) is some(value_id)
+          and (old store).value(value_id) is not none
+          and store.allows(handle, right) {
+        ((old store).reaches(handle) == value_id and (old store).allows(handle, right))
+          or (old call).has_right(old store, value_id, right)
+      }
+    }
+  }
+
+  // A value only changes if the caller presents a handle that can edit it.
+  claim every value_id: ValueId<T> {
+    if store.value(value_id) is some(now) and (old store).value(value_id) is some(was) {
+      identical(now, was) or (old call).has_right(old store, value_id, :edit)
     }
   }
 
@@ -198,6 +228,33 @@ pub fn edit_through(
   if edit numbers.get(holder, handle) is some(value) { value = new_value }
 }
 
+// If only the host has some right to a value, nothing that the others do gets them that right. If
+// it's the right to edit, nothing that they do changes the value.
+pub fn let_others_call(
+  edit numbers: HandleTable<Int>,
+  host: Holder<Int>,
+  value_id: ValueId<Int>,
+  right: Right,
+  calls: [Call<Int>],
+) {
+  proved require numbers.value(value_id) is not none and is_reserved(numbers, value_id, right, host)
+  claim is_reserved(numbers, value_id, right, host)
+  claim if right is :edit and numbers.value(value_id) is some(now) {
+    (old numbers).value(value_id) == now
+  }
+
+  for call in calls {
+    invariant numbers.value(value_id) is not none or numbers.is_retired(value_id)
+    invariant is_reserved(numbers, value_id, right, host)
+    invariant if right is :edit and numbers.value(value_id) is some(now) {
+      (old numbers).value(value_id) == now
+    }
+
+    if call.presents() is some((holder, _)) and holder == host { continue }
+    make(edit numbers, call) catch _ {}
+  }
+}
+
 // A host may keep a value's id. Once the value has gone, the id names nothing and no handle leads
 // to it, whatever is done afterward. Returns whether the value had gone after the earlier calls.
 pub fn keep_value_id(
@@ -262,6 +319,28 @@ pub fn mix_up_tables(
 
 spec fn gets_nothing(numbers: HandleTable<Int>, holder: Holder<Int>, handle: Handle<Int>) -> Bool {
   numbers.read(holder, handle) is none and numbers.get(holder, handle) is none
+}
+
+// Whether no handle but the keeper's reaches this value with this right.
+spec fn is_reserved(
+  numbers: HandleTable<Int>,
+  value_id: ValueId<Int>,
+  right: Right,
+  keeper: Holder<Int>,
+) -> Bool {
+  every handle: Handle<Int> {
+    if numbers.reaches(handle) == value_id and numbers.allows(handle, right) {
+      handle.owner() == keeper
+    }
+  }
+}
+
+// Whether the caller presents a handle of its own, which reaches this value with this right.
+spec fn Call.has_right(self, store: HandleTable<T>, value_id: ValueId<T>, right: Right) -> Bool {
+  @presents() is some((holder, handle))
+    and store.has(holder, handle)
+    and store.reaches(handle) == value_id
+    and store.allows(handle, right)
 }
 
 spec fn is_root<T: Owned>(store: HandleTable<T>, handle: Handle<T>) -> Bool {
