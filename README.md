@@ -2,7 +2,7 @@
 
 A table of handles that can be copied onward from holder to holder, where recalling one cancels
 everything that was derived from it. Use it in a host that gives plug-ins access to documents,
-connections or anything else that it may want to take back.
+connections or anything else that it may want to take back, or to give only some rights to.
 
 Add it to a project with `stet add DIR local/handles`, where DIR is this folder. Then write
 `may use Random` below its entry in package.stet, since each new table draws a random mark.
@@ -39,6 +39,55 @@ fn dispose(text: Str) { Console.print("done with {text}") }
 
 demo/main.stet is a longer program, which also lists who can reach what.
 
+## Rights
+
+Each handle has any of four rights. A value's first handle has them all, and no handle ever gains
+one.
+
+| Right | What needs it |
+|-|-|
+| `:edit` | `get`, which lets the value be changed in place |
+| `:copy` | `copy` and `lend` |
+| `:transfer` | `transfer` |
+| `:redirect` | `redirect` |
+
+Reading, closing, recalling, narrowing and removing a holder need no right. So **look at a value
+with `read`,** since `get` returns none for a handle that can't edit.
+
+```stet
+import local/handles { HandleTable, Rights }
+
+fn main() {
+  var documents = HandleTable<Text>.new()
+  host = documents.add_holder()
+  viewer = documents.add_holder()
+  editor = documents.add_holder()
+  draft = documents.insert(host, "draft")
+
+  // A read-only loan gives the empty set of rights.
+  shown = documents.lend(host, draft, to: viewer, rights: :only(Rights.of([])))
+  if edit documents.get(viewer, shown.given) is some(text) { text = "defaced" }
+  Console.print(documents.read(viewer, shown.given) else "canceled")  // draft
+
+  // The editor can change the document, until the host narrows its loan.
+  loan = documents.lend(host, draft, to: editor, rights: :only(Rights.of([:edit, :copy])))
+  if edit documents.get(editor, loan.given) is some(text) { text = "final" }
+  documents.narrow(host, loan.kept, without: Rights.of([:edit]))
+  if edit documents.get(editor, loan.given) is some(text) { text = "too late" }
+  Console.print(documents.read(editor, loan.given) else "canceled")  // final
+  if documents.rights_of(editor, loan.given) is some(left) { Console.print("{left}") }  // [copy]
+}
+```
+
+A copy or a loan that doesn't name its rights gives those that its source has then. `Rights` is a
+set, with `of`, `all`, `has`, `has_all`, `without` and `==`.
+
+**Some kinds of value can be changed by mere reading,** and the edit right can't protect those.
+`read` stops changes to the value itself, but not to anything outside that it stands for. Whoever
+can read an `io.File` can write to the file, and the same goes for a connection, shared memory, or
+the name or id of something that's kept elsewhere. Wrap such a value in a type with private fields,
+whose methods that change anything take `edit self`.
+
 ## Calls
 
 | Call | What it does |
@@ -46,19 +95,22 @@ demo/main.stet is a longer program, which also lists who can reach what.
 | `add_holder()` | Adds a holder, who has no handles yet. |
 | `insert(holder, value)` | Stores a value, and gives the holder the first handle to it. |
 | `read(holder, handle)` | Returns the value, only to be read, or none. `has` just says which. |
-| `get(holder, handle)` | Returns the value, to read or change in place, or none. |
-| `copy(holder, handle, to)` | Gives `to` a new handle, which descends from this one. |
-| `lend(holder, handle, to)` | The same, but the giver also keeps a handle that stands for just this branch, so that it can be recalled or redirected by itself. Close that one when the loan is over. |
-| `transfer(holder, handle, to)` | Moves a handle, along with the right to recall its copies. |
+| `get(holder, handle)` | Returns the value, to change in place, or none if the handle can't edit it. |
+| `rights_of(holder, handle)` | Returns the handle's rights, or none if it doesn't work for this holder. That differs from the empty set. |
+| `copy(holder, handle, to, rights)` | Gives `to` a new handle, which descends from this one. `rights` is `:only(set)`, or `:same` if it's left out. |
+| `lend(holder, handle, to, rights)` | The same, but the giver also keeps a handle that stands for just this branch, so that it can be recalled, redirected or narrowed by itself. Close that one when the loan is over. |
+| `transfer(holder, handle, to)` | Moves a handle, with its rights. Whoever has it can recall its copies. |
 | `close(holder, handle)` | Gives up one handle. Its copies keep working, and can still be recalled from above. |
 | `recall(holder, handle)` | Cancels the handle's descendants. The handle itself keeps working. |
 | `redirect(holder, handle, substitute)` | Makes the handle's descendants reach a new value. |
+| `narrow(holder, handle, without)` | Takes some rights away from the handle's descendants. The handle itself keeps them. |
 | `remove_holder(holder)` | Closes all of a holder's handles, and forgets the holder. |
 | `value_id(holder, handle)`, `value_ids()` | Name the value that a handle reaches, or all the values. `value(id)` reads one. |
-| `holders_of(id)`, `handles_of(holder)` | List who can still reach a value, or what a holder has. |
+| `holders_of(id)`, `handles_of(holder)` | List who can still reach a value, or what a holder has. `holders_of(id, able_to: :edit)` counts only the handles with that right. |
 
 `close`, `recall`, `redirect` and `remove_holder` return the values that have lost their last
-handle. A change that's refused fails with a `Refusal`. For `insert` and `redirect` the failure is a
+handle, even if that handle had no rights. A change that's refused fails with a `Refusal`, which is
+`:not_held`, `:missing_right` or `:unknown_holder`. For `insert` and `redirect` the failure is a
 `Rejected`, which also carries the value that you passed. Values may be of a `unique` type, but
 not one that says `must finish`. A function can only fail with one type of `Rejected`, so if it uses
 tables of two types, it has to catch the other.
@@ -75,10 +127,11 @@ tables of two types, it has to catch the other.
 - **Decide who may give to whom.** A holder can't decline a handle. So a plug-in that may copy, lend
   or transfer to anyone can use up another's quota.
 
-On average, a recall or a redirect takes time in proportion to its branch, and `remove_holder` to
-the holder's handles. A list is sorted each time it's asked for. The other calls take constant time.
-With a million handles, each one takes about 370 bytes, and about a microsecond to make and cancel.
-A table's memory is in proportion to the most handles and holders that it has had at once.
+On average, a recall, a redirect or a narrowing takes time in proportion to its branch, and
+`remove_holder` to the holder's handles. A list is sorted each time it's asked for. The other calls
+take constant time, however deep the handle lies. With a million handles, each one takes about 370
+bytes, or 400 if it lacks a right, and about a microsecond to make and cancel. A table's memory is
+in proportion to the most handles and holders that it has had at once.
 
 ## What's proved
 
@@ -86,6 +139,15 @@ A table's memory is in proportion to the most handles and holders that it has ha
   substitute. Closing or transferring the handles in between makes no difference.
 - However a value has been passed around, recalling its first handle leaves nobody else with it,
   even if that handle has been transferred.
+- A handle never gains a right, and never has one that a handle it descends from lacks.
+- Nobody edits, copies, lends, transfers or redirects through a handle that lacks the right. A
+  handle that works can always be read.
+- A first handle has all four rights. A copy or a loan gets just the rights that were named, or else
+  its source's, and a lender's kept handle gets its source's.
+- Narrowing takes just the named rights from exactly the handle's descendants, whatever became of
+  the handles in between. Nothing else changes a handle's rights, not even a transfer.
+- If only one holder has some right to a value, nothing that the others do gets them that right. If
+  it's the right to edit, nothing that they do changes the value while it's in the table.
 - An edit through `get` is seen through every handle to that value, and changes no other value.
 - A handle that has stopped working never works again, and a holder that was removed never comes
   back.
@@ -96,10 +158,11 @@ A table's memory is in proportion to the most handles and holders that it has ha
 - A value stays in the table for just as long as a handle reaches it, and the call that takes away
   the last one hands it back. No value is lost or handed back twice.
 - The id of a value that was handed back never names a later value.
-- The lists have exactly the right holders, handles and values in them, once each.
-- A change is refused only for a handle that doesn't work for the caller, or a holder that isn't in
-  the table, and then it changes nothing. A handle that's canceled, made up or someone else's always
-  gets the same refusal, `:not_held`.
+- The lists have exactly the right holders, handles and values in them, once each. That includes
+  the list of who has a given right.
+- A change is refused only for a handle that doesn't work for the caller, a missing right, or a
+  holder that isn't in the table, in that order, and then it changes nothing. A handle that's
+  canceled, made up or someone else's always gets the same refusal, `:not_held`.
 - No call panics, unless one of the table's counts of holders, values or handles has reached 2^56.
   Running out of memory isn't covered, and nor is having about four billion of one at once, which
   fills a Map.
@@ -108,9 +171,9 @@ Each call's own claims are proved for a table of Int, and for one of a `unique` 
 Text. The laws that build on them, about `get`, two tables or whole runs of calls, are proved for
 Int. The code is the same for any type, and never looks inside a value.
 
-The proofs stop at the table. They don't cover a host that passes the wrong holder, or a value that
-the host overwrites or drops. The claim about panics leaves out printing, and any `Random` or
-cleanup of your own.
+The proofs stop at the table. They don't cover a host that passes the wrong holder, a value that
+the host overwrites or drops, or one that can be changed by reading. The claim about panics leaves
+out printing, and any `Random` or cleanup of your own.
 
 ## What's only tested
 
@@ -119,9 +182,9 @@ cleanup of your own.
 - That marks use all 63 bits.
 - That closed handles don't pile up inside the table, and nor does the room that they took.
 - That a program which imports the package can be released with the grant above, and that the
-  example prints what its comments say (test/importer.sh).
-- That copying a table, forging a holder or mixing up tables of different types doesn't compile
-  (test/misuse.sh).
+  examples print what their comments say (test/importer.sh).
+- That copying a table, forging a holder, editing what `read` returns or mixing up tables of
+  different types doesn't compile (test/misuse.sh).
 - That the claim about panics and the laws about whole runs leave out none of the table's methods
   (test/every_method.sh).
 

@@ -14,17 +14,29 @@ cd "$work/app"
 stet add "$package" local/handles || test $? = 3
 sed -n 's/.*`\(may use [^`]*\)`.*/  \1/p' "$package/README.md" >> package.stet
 
-sed -n '/^```stet$/,/^```$/p' "$package/README.md" | sed '/^```/d' > src/main.stet
-mkdir src/every_call
+# Prints the README's first example, or its second.
+example() {
+  awk -v wanted="$1" '/^```$/ { inside = 0 } inside && n == wanted; /^```stet$/ { inside = 1; n++ }' \
+    "$package/README.md"
+}
+
+mkdir src/rights src/every_call
+example 1 > src/main.stet
+example 2 > src/rights/main.stet
 sed 's|^import handles |import local/handles |' "$package/tests/every_call.stet" \
   > src/every_call/main.stet
 stet release
 
-# In the README's example, a comment at the end of a line is what that line prints.
-sed -n 's|.*[^ ]  // ||p' src/main.stet > "$work/promised"
-test -s "$work/promised"
-out/main > "$work/printed"
-diff -u "$work/promised" "$work/printed"
+# In the README's examples, a comment at the end of a line is what that line prints.
+expect_comments() {
+  sed -n 's|.*[^ ]  // ||p' "$1" > "$work/promised"
+  test -s "$work/promised"
+  "$2" > "$work/printed"
+  diff -u "$work/promised" "$work/printed"
+}
+
+expect_comments src/main.stet out/main
+expect_comments src/rights/main.stet out/rights
 
 out/every_call > "$work/printed"
 diff -u - "$work/printed" <<END
