@@ -568,6 +568,14 @@ fn HandleTable.remove(edit self, id: Id) -> T? {
 pub proof fn is_stored_while_reached<T: Owned>(handles: HandleTable<T>, value_id: ValueId<T>) {
   claim (handles.value(value_id) is not none)
     == any handle: Handle<T> { handles.reaches(handle) == value_id }
+
+  // These steps name a handle that reaches a stored value.
+  values.has_a_handle(handles.values, value_id)
+  prove every id: Id {
+    if handles.values.target_of(id) == value_id {
+      handles.directory.handle_of(id) is some(handle) and handles.reaches(handle) == value_id
+    }
+  }
 }
 
 // A handle gets its own holder the value that it reaches, and gets anyone else nothing. It only

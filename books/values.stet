@@ -215,3 +215,15 @@ pub fn Values.redirect(edit self, ids: [Id], take substitute: T) -> List<T> {
 
   handed_back
 }
+
+// Some id leads to each stored value.
+pub proof fn has_a_handle<T: Owned>(values: Values<T>, value_id: ValueId<T>) {
+  claim if values.has(value_id) {
+    any id: Id { values.target_of(id) == value_id }
+  }
+
+  // This names one.
+  prove if values.entries.get(value_id) is some(entry) {
+    values.target_of(entry.reached_by.items.key_at(0)) == value_id
+  }
+}
