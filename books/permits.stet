@@ -32,18 +32,7 @@ pub fn Permits.narrow(edit self, ids: [Id], taken: Rights) {
     @of(id) == if ids.has(id) { (old self).of(id).without(taken) } else { (old self).of(id) }
   }
 
-  for done, id in ids {
-    invariant every other: Id {
-      @of(other)
-        == if ids[..done].has(other) {
-          (old self).of(other).without(taken)
-        } else {
-          (old self).of(other)
-        }
-    }
-
-    @set(id, @of(id).without(taken))
-  }
+  for id in ids { @set(id, @of(id).without(taken)) }
 }
 
 // Gives back the room that a handle took, once it's gone.
