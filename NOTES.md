@@ -1,7 +1,12 @@
 # Notes
 
 ## Open questions
-None.
+- **Should an heir get the handles that lack the transfer right?** The ticket says that it takes
+  over the departing holder's handles, and all of those in its cases have that right. But that moves
+  a handle to another holder, which rule 11 forbids without it. So such a handle is closed, as in
+  any removal, and isn't in the answer's pairs. The cost is that a read-only loan has to be made
+  again after an upgrade, unless it was given `:transfer`. The other way is to exempt heirs from
+  rule 11, but then a handle that its giver tied to one holder could end up with any other.
 
 ## Rules that must always hold
 1. Recalling a handle cancels everything that was copied from it, directly or not, even if the
@@ -21,6 +26,8 @@ None.
 11. Nobody edits, copies, lends, transfers or redirects through a handle that lacks the right.
 12. Narrowing takes just the named rights from exactly the handle's descendants, even if the handles
     in between were closed or transferred.
+13. A recall, a redirect or a narrowing reaches an inherited handle just when it would have before.
+14. The answer to a removal with an heir names exactly the handles that the heir got, once each.
 
 ## Other rules
 - Another table's holder is refused as `:unknown_holder`, and its handle as `:not_held`. Its value
@@ -28,6 +35,12 @@ None.
 - Each holder's numbers count up from 1, whatever the others do, and are never reused. So two
   holders can have the same number, for different handles.
 - A transfer gives the handle a new number, even if it goes to the holder who already has it.
+- An heir gets its handles under its own next numbers, in the order that the departing holder got
+  them, and the answer pairs them in that order. A handle that's closed instead uses up no number.
+- An inherited handle keeps its value, its rights and its descendants. What the heir already has is
+  untouched, even a handle to the same value.
+- A removal is refused as `:unknown_holder` if the holder or its heir isn't in the table, or if
+  they're the same. It's never refused for a missing right.
 - A handle that's canceled, closed, made up or someone else's is refused in the same way, as
   `:not_held`. That's checked first, then the rights, and then the recipient.
 - A copy or a loan that names a right which its source lacks is refused, and never trimmed.
