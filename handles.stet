@@ -50,6 +50,14 @@ Rejected<T: Owned> is Shown {
 // which is an ordinary handle whose descendants are `given` and the copies made from that.
 pub data Loan<T> { kept: Handle<T>, given: Handle<T> }
 
+// A handle that passed to an heir. The departing holder knew it as `was`, which no longer works,
+// and the heir knows it as `now`.
+pub data Inherited<T> { was: Handle<T>, now: Handle<T> }
+
+// What became of a departing holder's handles: those that its heir got, in the order that the
+// holder got them, and the values that nobody can reach any more.
+pub data Succession<T: Owned> { inherited: List<Inherited<T>>, handed_back: List<T> }
+
 // A table can't be copied, since a copy would hand each value back a second time, and would go on
 // honoring the handles that the original cancels.
 pub unique type HandleTable<T: Owned> {
@@ -85,11 +93,17 @@ pub unique type HandleTable<T: Owned> {
   // Only an edit through `get` changes a value while it's in the table.
   claim every pub method except [get] { @keeps_values(old self) }
   // No value comes or goes, except by the calls whose own claims account for it.
-  claim every pub method except [get, remove_holder, insert, close, recall, redirect] {
-    @balances(old self, came_in: [], went_out: [])
-  }
-  // No holder comes or goes, except by the two calls for that.
-  claim every pub method except [get, add_holder, remove_holder] {
+  claim every pub method except [
+    get,
+    remove_holder,
+    replace_holder,
+    insert,
+    close,
+    recall,
+    redirect,
+  ] { @balances(old self, came_in: [], went_out: []) }
+  // No holder comes or goes, except by the calls for that.
+  claim every pub method except [get, add_holder, remove_holder, replace_holder] {
     @directory.has_holders_of(old @directory)
   }
   // A call that's refused changes nothing.
@@ -252,6 +266,35 @@ pub fn HandleTable.remove_holder(edit self, holder: Holder<T>) -> List<T> fails 
   proof directory.holds_nothing(@directory, holder)
   @directory.remove_holder(holder)
   handed_back
+}
+
+// Removes a holder and leaves its handles to an heir, as when a plug-in is upgraded. Each one moves
+// as by `transfer`, in the order that the holder got them. So one that lacks the right to transfer
+// isn't inherited, and is closed as by `remove_holder`.
+pub fn HandleTable.replace_holder(edit self, holder: Holder<T>, heir: Holder<T>) -> Succession<T>
+    fails Refusal {
+  claim succeeds
+    == ((old self).has_holder(holder) and (old self).has_holder(heir) and heir != holder)
+  claim if fails refusal { refusal is :unknown_holder }
+  claim if succeeds {
+    @balances(old self, came_in: [], went_out: result.handed_back)
+  }
+
+  claim if succeeds {
+    every other: Holder<T> {
+      @has_holder(other) == (other != holder and (old self).has_holder(other))
+    }
+  }
+
+  if not @has_holder(holder) or not @has_holder(heir) or heir == holder { fail :unknown_holder }
+  var inherited = List<Inherited<T>>()
+  for was in @handles_of(holder) {
+    if @rights_of(holder, was) is some(held) and held.has(:transfer) {
+      inherited.push(Inherited { was, now: @transfer(holder, was, to: heir) })
+    }
+  }
+
+  Succession { inherited, handed_back: @remove_holder(holder) }
 }
 
 // Stores a value, and gives the holder the first handle to it, which has every right.

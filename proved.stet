@@ -11,6 +11,7 @@ import ./handles { Grant, Handle, HandleTable, Holder, Right, Rights, ValueId }
 pub type Call<T: Owned> =
   | add_holder
   | remove_holder(Holder<T>)
+  | replace_holder(Holder<T>, Holder<T>)
   | insert(Holder<T>, T)
   | share(Holder<T>, Handle<T>, Holder<T>, Grant)
   | lend(Holder<T>, Handle<T>, Holder<T>, Grant)
@@ -25,7 +26,8 @@ pub type Call<T: Owned> =
 // The caller and the handle that it presents, for a call that acts through one.
 fn Call.presents(self) -> (Holder<T>, Handle<T>)? {
   match self {
-    :add_holder | :remove_holder(_) | :insert(_, _) | :look(_, _, _, _, _) => none
+    :add_holder | :remove_holder(_) | :replace_holder(_, _) => none
+    :insert(_, _) | :look(_, _, _, _, _) => none
     :share(holder, handle, _, _) | :lend(holder, handle, _, _) => (holder, handle)
     :transfer(holder, handle, _) | :narrow(holder, handle, _) => (holder, handle)
     :close(holder, handle) | :recall(holder, handle) => (holder, handle)
@@ -79,6 +81,7 @@ fn make<T: Owned>(edit store: HandleTable<T>, take call: Call<T>) {
   match take call {
     :add_holder => _ = store.add_holder()
     :remove_holder(holder) => _ = store.remove_holder(holder)
+    :replace_holder(holder, heir) => _ = store.replace_holder(holder, heir)
     :insert(holder, value) => _ = store.insert(holder, value)
     :share(holder, handle, to, grant) => _ = store.copy(holder, handle, to, grant)
     :lend(holder, handle, to, grant) => _ = store.lend(holder, handle, to, grant)

@@ -51,6 +51,8 @@ the handle lacks a right that this needs
 [transfer, redirect]
 [holder 1] can edit
 hung up on replica
+handle 4 of holder 2 is now handle 1 of holder 3
+hung up on queue
 hung up on database (busy)
 the table has no such holder
 END

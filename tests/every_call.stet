@@ -1,6 +1,6 @@
 // Makes each of the package's calls, on values that can't be copied. test/importer.sh releases this
 // in a project of its own, since a release only checks the parts of a package that it reaches.
-import handles { HandleTable, Rights }
+import handles { HandleTable, Rights, Succession }
 
 unique type Connection { name: Text }
 
@@ -35,7 +35,12 @@ fn main() {
   Console.print("{connections.holders_of(connections.value_ids()[0], able_to: :edit)} can edit")
   hang_up(connections.redirect(host, loan.kept, Connection { name: "replica" }))
   hang_up(connections.recall(host, first))
-  hang_up(connections.remove_holder(plugin))
+  heir = connections.add_holder()
+  _ = connections.insert(plugin, Connection { name: "queue" })
+  Succession { inherited, handed_back } = connections.replace_holder(plugin, heir)
+  for handle in inherited { Console.print("{handle.was} is now {handle.now}") }
+  hang_up(handed_back)
+  hang_up(connections.remove_holder(heir))
   if take connections.close(host, first) is some(connection) { hang_up([connection]) }
   _ = connections.insert(plugin, Connection { name: "cache" }) catch e { Console.print("{e}") }
 }
