@@ -1,6 +1,6 @@
 // Takes values that can't be copied through each call that hands values back. A Connection reports
 // when it's dropped, so these tests also see if the table drops one, or keeps one that it returned.
-import handles { Handle, HandleTable, Holder, Rejected }
+import handles { Handle, HandleTable, Holder, Rejected, Rights }
 
 port Wire {
   hang_up(number: Int)
@@ -87,6 +87,22 @@ test "removing a holder hands back just what nobody else can reach" {
   _ = take handed_back
   _ = take pool
   expect hung_up() == [1, 2]
+}
+
+test "a removal with an heir hands back, still open, just what the heir doesn't get" {
+  var pool = HandleTable<Connection>.new()
+  Chain { host, plugin, helper, .. } = set_up(edit pool)
+  _ = pool.insert(plugin, Connection { number: 2 })
+  third = pool.insert(host, Connection { number: 3 })
+  _ = pool.copy(host, third, to: plugin, rights: :only(Rights.of([])))
+  expect pool.close(host, third) is none
+
+  succession = pool.replace_holder(plugin, heir: helper)
+  expect succession.inherited.map(handle => pool.read(helper, handle.now)?.number else 0) == [1, 2]
+  expect numbers_of(succession.handed_back) == [3] and hung_up().is_empty()
+
+  _ = take succession
+  expect hung_up() == [3]
 }
 
 test "dropping a table drops each value that's left in it, once" {

@@ -1,6 +1,8 @@
 // Compares the table with a slow model that's written from the spec's words. The model forgets
 // nothing: it keeps every handle that there has ever been, with the one that it was copied from.
-import handles { Grant, Handle, HandleTable, Holder, Loan, Refusal, Rejected, Right, Rights }
+import handles {
+  Grant, Handle, HandleTable, Holder, Loan, Refusal, Rejected, Right, Rights, Succession,
+}
 import random
 
 // A holder's position in the order that they were added.
@@ -49,6 +51,7 @@ fn Model.hand_back(edit self) -> List<Int> {
 type Action =
   | add_holder
   | remove_holder
+  | replace_holder
   | insert
   | share
   | lend
@@ -58,8 +61,8 @@ type Action =
   | redirect
   | narrow
 
-// `caller` presents the handle that `owner` knows by `number`. `named` is the rights to give, or to
-// take away.
+// `caller` presents the handle that `owner` knows by `number`. `to` is the recipient or the heir.
+// `named` is the rights to give, or to take away.
 data Step { action: Action, caller: Who, owner: Who, number: Int, to: Who, named: List<Right>? }
 
 fn Step.rights_needed(self) -> List<Right> {
@@ -67,13 +70,18 @@ fn Step.rights_needed(self) -> List<Right> {
     :share | :lend => [Right.copy] + (@named else [])
     :transfer => [:transfer]
     :redirect => [:redirect]
-    :add_holder | :remove_holder | :insert | :close | :recall | :narrow => []
+    :add_holder | :remove_holder | :replace_holder | :insert | :close | :recall | :narrow => []
   }
 }
 
-// What a call did: why it was refused, the handles that it made, and the values that it handed
-// back.
-data Outcome { refusal: Refusal? = none, made: List<(Int, Int)> = [], handed_back: List<Int> = [] }
+// What a call did: why it was refused, the handles that it made, what those were known as before if
+// they were inherited, and the values that it handed back.
+data Outcome {
+  refusal: Refusal? = none,
+  made: List<(Int, Int)> = [],
+  were: List<(Int, Int)> = [],
+  handed_back: List<Int> = [],
+}
 
 fn Model.refusal(self, step: Step) -> Refusal? {
   held = @find(step.caller, step.number)
@@ -86,6 +94,10 @@ fn Model.refusal(self, step: Step) -> Refusal? {
       none
     } else {
       :unknown_holder
+    }
+    :replace_holder => {
+      are_present = @members[step.caller].is_present and @members[step.to].is_present
+      if are_present and step.to != step.caller { none } else { :unknown_holder }
     }
     _ if not is_held => :not_held
     _ if not is_allowed => :missing_right
@@ -104,6 +116,22 @@ fn Model.change(edit self, step: Step, new_value: Int) -> List<Size> {
       for edit record in @records {
         if record.holder == step.caller { record.works = false }
       }
+    }
+    (:replace_holder, _) => {
+      @members[step.caller].is_present = false
+      var inherited = List<Size>()
+      for old_number in 1..=@members[step.caller].last_number {
+        at = @find(step.caller, old_number) else continue
+        if @records[at].rights.has(:transfer) {
+          number = @next_number(step.to)
+          @records[at] = Record { ..@records[at], holder: step.to, number }
+          inherited.push(at)
+        } else {
+          @records[at].works = false
+        }
+      }
+
+      return inherited
     }
     (:insert, _) => return [@add(step.caller, new_value, none, Right.all)]
     (:share, some(at)) => {
@@ -138,12 +166,16 @@ fn Model.change(edit self, step: Step, new_value: Int) -> List<Size> {
   []
 }
 
+fn Model.names(self) -> List<(Int, Int)> { @records.map(record => (record.holder, record.number)) }
+
 fn Model.run(edit self, step: Step, new_value: Int) -> Outcome {
   if step.action is :insert | :redirect { @unreturned.push(new_value) }
   refusal = @refusal(step)
-  made = if refusal is none { @change(step, new_value) } else { [] }
-  handed_back = @hand_back()
-  Outcome { refusal, made: made.map(at => (@records[at].holder, @records[at].number)), handed_back }
+  names_before = @names()
+  changed = if refusal is none { @change(step, new_value) } else { [] }
+  names = @names()
+  were = if step.action is :replace_holder { changed.map(at => names_before[at]) } else { [] }
+  Outcome { refusal, made: changed.map(at => names[at]), were, handed_back: @hand_back() }
 }
 
 port Shredder {
@@ -155,13 +187,13 @@ unique type Ticket { number: Int } cleanup Shredder.shred(number)
 
 data Real { tickets: HandleTable<Ticket>, holders: List<Holder<Ticket>> = [] }
 
-fn Real.made(self, handles: [Handle<Ticket>]) -> Outcome {
-  made = handles.map(handle => {
-    who = @holders.find_where(holder => holder.handle(handle.number) == handle)
-    (who else panic("a handle belongs to a holder"), handle.number)
-  })
+fn Real.name(self, handle: Handle<Ticket>) -> (Int, Int) {
+  who = @holders.find_where(holder => holder.handle(handle.number) == handle)
+  (who else panic("a handle belongs to a holder"), handle.number)
+}
 
-  Outcome { made }
+fn Real.made(self, handles: [Handle<Ticket>]) -> Outcome {
+  Outcome { made: handles.map(handle => @name(handle)) }
 }
 
 fn returned(tickets: [Ticket]) -> Outcome {
@@ -179,6 +211,14 @@ fn Real.call(edit self, step: Step, new_value: Int) -> Outcome {
       Outcome {}
     }
     :remove_holder => returned(@tickets.remove_holder(caller))
+    :replace_holder => {
+      Succession { inherited, handed_back } = @tickets.replace_holder(caller, heir: to)
+      Outcome {
+        ..returned(handed_back),
+        made: inherited.map(passed => @name(passed.now)),
+        were: inherited.map(passed => @name(passed.was)),
+      }
+    }
     :insert => @made([@tickets.insert(caller, Ticket { number: new_value })])
     :share => @made([@tickets.copy(caller, handle, to, grant)])
     :lend => {
@@ -247,7 +287,8 @@ fn expect_same_state(real: Real, model: Model) {
   }
 }
 
-// Copies are the commonest, so that the branches grow deep before something cuts them down.
+// Copies are the commonest, so that the branches grow deep before something cuts them down. Only a
+// run that names heirs replaces holders.
 table Action.weight(self) -> Size {
   :share                        => 12
   :close                        => 6
@@ -256,6 +297,7 @@ table Action.weight(self) -> Size {
   :insert or :redirect          => 2
   :recall                       => 2
   :add_holder or :remove_holder => 1
+  :replace_holder               => 0
 }
 
 // Gives most of the rights, or takes away a few, so that a branch can go on growing.
@@ -265,9 +307,15 @@ fn draw_rights(edit rng: random.Rng, action: Action) -> List<Right>? {
 }
 
 // Most steps use a handle that works. The rest use any caller, owner and number.
-fn draw_step(edit rng: random.Rng, model: Model, names_rights: Bool) -> Step {
+fn draw_step(edit rng: random.Rng, model: Model, names_rights: Bool, names_heirs: Bool) -> Step {
   var actions = Action.all.flat_map(action => List.filled(action.weight(), action))
   actions.retain(action => names_rights or action is not :narrow)
+
+  // A holder is added as often as one is replaced, or a run would soon have nobody left.
+  if names_heirs {
+    actions.extend([:replace_holder, :add_holder, :replace_holder, :add_holder])
+  }
+
   action = actions[rng.below(actions.size)]
   named = if names_rights { draw_rights(edit rng, action) } else { none }
   to = rng.below(model.members.size)
@@ -290,7 +338,11 @@ test "the table agrees with the model when rights are named and taken away" (see
   expect_agreement(seed, names_rights: true)
 }
 
-fn expect_agreement(seed: u64, names_rights: Bool) {
+test "the table agrees with the model when holders leave their handles to heirs" (seed: u64) {
+  expect_agreement(seed, names_rights: true, names_heirs: true)
+}
+
+fn expect_agreement(seed: u64, names_rights: Bool, names_heirs: Bool = false) {
   var rng = random.new(seed), real = Real { tickets: HandleTable.new() }, model = Model {}
   for _ in 0..5 {
     real.holders.push(real.tickets.add_holder())
@@ -300,7 +352,7 @@ fn expect_agreement(seed: u64, names_rights: Bool) {
   // Each step has its own number to store, so a value that comes back twice or never is noticed.
   var handed_back = List<Int>()
   for new_value in 0..150 {
-    step = draw_step(edit rng, model, names_rights)
+    step = draw_step(edit rng, model, names_rights, names_heirs)
     outcome = model.run(step, new_value)
     expect real.run(step, new_value) == outcome
     expect_same_state(real, model)
