@@ -1,6 +1,6 @@
 // Runs the table on a million handles, in the shapes that would overflow the stack or take
 // quadratic time in a simpler design, and prints how long each takes.
-import handles { Handle, HandleTable, Holder, Rights }
+import handles { Handle, HandleTable, Holder, Rights, Succession }
 
 const count = 1_000_000
 
@@ -79,6 +79,41 @@ fn small_narrowings_in_a_large_table(edit scene: Scene) {
   _ = scene.numbers.recall(scene.host, scene.root)
 }
 
+fn inherited_chain(edit scene: Scene) {
+  _ = scene.chain(count)
+  heir = scene.numbers.add_holder()
+  Succession { inherited, handed_back } = scene.numbers.replace_holder(scene.plugin, heir)
+  confirm(inherited.size == count and handed_back.is_empty())
+  for at, handle in inherited {
+    confirm(handle.was == scene.plugin.handle(at + 1) and handle.now == heir.handle(at + 1))
+  }
+
+  _ = scene.numbers.recall(scene.host, scene.root)
+  confirm(scene.numbers.handles_of(heir).is_empty())
+}
+
+// An heir of one handle mustn't pay for its descendants, or for what the heir already has.
+fn small_successions_above_a_large_fan(edit scene: Scene) {
+  var keeper = scene.numbers.add_holder()
+  top = scene.numbers.copy(scene.host, scene.root, to: keeper)
+  for _ in 0..count / 2 { _ = scene.numbers.copy(keeper, top, to: scene.plugin) }
+  for _ in 0..count / 4 {
+    heir = scene.numbers.add_holder()
+    confirm(scene.numbers.replace_holder(keeper, heir).inherited.size == 1)
+    keeper = heir
+  }
+
+  for _ in 0..count / 4 {
+    guest = scene.numbers.add_holder()
+    _ = scene.numbers.copy(keeper, keeper.handle(1), to: guest)
+    confirm(scene.numbers.replace_holder(guest, heir: scene.plugin).inherited.size == 1)
+  }
+
+  _ = scene.numbers.recall(keeper, keeper.handle(1))
+  confirm(scene.numbers.handles_of(scene.plugin).is_empty())
+  _ = scene.numbers.recall(scene.host, scene.root)
+}
+
 // Every shape ends with the root as the only handle.
 fn measure<E>(title: Str, shape: fn(edit Scene) fails E) {
   var numbers = HandleTable<Int>.new()
@@ -100,4 +135,6 @@ fn main() {
   measure("a fan below a closing chain", fan_below_a_closing_chain)
   measure("small recalls in a large table", small_recalls_in_a_large_table)
   measure("small narrowings in a large table", small_narrowings_in_a_large_table)
+  measure("a deep chain that's inherited", inherited_chain)
+  measure("small successions above a large fan", small_successions_above_a_large_fan)
 }

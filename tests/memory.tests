@@ -81,3 +81,21 @@ test "however handles are made and given up, the room that they took is given ba
     expect numbers.handles_of(host).size == rounds
   })
 }
+
+// Each round leaves behind a holder with one handle, who has inherited a burst.
+test "the room that inherited handles took is given back" {
+  tasks.isolated(limits: limits, () => {
+    var numbers = HandleTable<Int>.new()
+    host = numbers.add_holder()
+    source = numbers.insert(host, 0)
+    for round in 0..rounds {
+      plugin = numbers.add_holder()
+      heir = numbers.add_holder()
+      _ = numbers.insert(plugin, round)
+      _ = make_burst(edit numbers, host, source, plugin, :share)
+      expect numbers.replace_holder(plugin, heir).inherited.size == burst + 1
+      _ = numbers.recall(host, source)
+      expect numbers.handles_of(heir).size == 1
+    }
+  })
+}
