@@ -273,6 +273,8 @@ pub fn HandleTable.remove_holder(edit self, holder: Holder<T>) -> List<T> fails 
 // isn't inherited, and is closed as by `remove_holder`.
 pub fn HandleTable.replace_holder(edit self, holder: Holder<T>, heir: Holder<T>) -> Succession<T>
     fails Refusal {
+  spec last = (old @directory).last_number(heir)
+
   claim succeeds
     == ((old self).has_holder(holder) and (old self).has_holder(heir) and heir != holder)
   claim if fails refusal { refusal is :unknown_holder }
@@ -286,13 +288,121 @@ pub fn HandleTable.replace_holder(edit self, holder: Holder<T>, heir: Holder<T>)
     }
   }
 
-  if not @has_holder(holder) or not @has_holder(heir) or heir == holder { fail :unknown_holder }
-  var inherited = List<Inherited<T>>()
-  for was in @handles_of(holder) {
-    if @rights_of(holder, was) is some(held) and held.has(:transfer) {
-      inherited.push(Inherited { was, now: @transfer(holder, was, to: heir) })
+  // The answer names each handle that could be transferred, once and in order, and nothing else.
+  claim if succeeds {
+    every handle: Handle<T> {
+      ((old self).has(holder, handle) and (old self).allows(handle, :transfer))
+        == any entry in result.inherited { entry.was == handle }
     }
   }
+
+  claim if succeeds {
+    every at in 1..result.inherited.size {
+      result.inherited[at - 1].was.number < result.inherited[at].was.number
+    }
+  }
+
+  // They get the heir's next numbers, and those are the only handles that didn't work before.
+  claim if succeeds {
+    every at, entry in result.inherited {
+      entry.now.owner() == heir and entry.now.number == last + at + 1
+    }
+  }
+
+  claim if succeeds {
+    every handle: Handle<T> {
+      (@works(handle) and not (old self).works(handle))
+        == any entry in result.inherited { entry.now == handle }
+    }
+  }
+
+  claim if succeeds {
+    every other: Handle<T> {
+      if (old self).works(other) {
+        @reaches(other) == if other.owner() == holder { none } else { (old self).reaches(other) }
+      }
+    }
+  }
+
+  // Each has the value, the rights, the ancestors and the descendants that it had.
+  claim if succeeds {
+    every entry in result.inherited {
+      @reaches(entry.now) == (old self).reaches(entry.was)
+        and @rights(entry.now) == (old self).rights(entry.was)
+    }
+  }
+
+  claim if succeeds {
+    every entry in result.inherited {
+      every other: Handle<T> {
+        if (old self).works(other) and @works(other) {
+          @descends(entry.now, other) == (old self).descends(entry.was, other)
+            and @descends(other, entry.now) == (old self).descends(other, entry.was)
+        }
+      }
+    }
+  }
+
+  claim if succeeds {
+    every entry in result.inherited {
+      every other in result.inherited {
+        @descends(entry.now, other.now) == (old self).descends(entry.was, other.was)
+      }
+    }
+  }
+
+  if not @has_holder(holder) or not @has_holder(heir) or heir == holder { fail :unknown_holder }
+  movable = @handles_of(holder)
+    .filter(handle => @rights_of(holder, handle) is some(held) and held.has(:transfer))
+  prove every handle: Handle<T> {
+    movable.has(handle) == (@has(holder, handle) and @allows(handle, :transfer))
+  }
+
+  prove every j in 0..movable.size {
+    every i in 0..j { movable[i].number < movable[j].number }
+  }
+
+  var inherited = List<Inherited<T>>()
+  for done, was in movable {
+    invariant @has_only_moved_handles(old self)
+    invariant inherited.size == done and @directory.last_number(heir) == last + done
+    invariant every at in 0..done {
+      inherited[at].was == movable[at] and inherited[at].now == heir.handle(last + at + 1)
+    }
+
+    invariant every handle: Handle<T> {
+      @directory.id_of(handle)
+        == if handle.owner() == heir and last < handle.number <= last + done {
+          (old @directory).id_of(movable[handle.number - last - 1])
+        } else if movable[..done].has(handle) {
+          none
+        } else {
+          (old @directory).id_of(handle)
+        }
+    }
+
+    inherited.push(Inherited { was, now: @transfer(holder, was, to: heir) })
+  }
+
+  // The claims hold of the handles that have moved, and closing the rest makes no difference to
+  // them.
+  prove every entry in inherited {
+    @has(heir, entry.now) and @directory.id_of(entry.now) == (old @directory).id_of(entry.was)
+  }
+
+  prove every entry in inherited {
+    every other in inherited {
+      @descends(entry.now, other.now) == (old self).descends(entry.was, other.was)
+    }
+  }
+
+  prove every handle: Handle<T> {
+    if (old self).works(handle) and @works(handle) {
+      @directory.id_of(handle) == (old @directory).id_of(handle)
+    }
+  }
+
+  prove @keeps_rights(old self) and @keeps_lineage(old self)
 
   Succession { inherited, handed_back: @remove_holder(holder) }
 }
@@ -809,4 +919,13 @@ spec fn HandleTable.lacks(self, before: HandleTable<T>, ids: [Id]) -> Bool {
           and @permits.of(id) == before.permits.of(id)
       }
     }
+}
+
+// Whether nothing has changed but who has which handle, and under which number.
+spec fn HandleTable.has_only_moved_handles(self, before: HandleTable<T>) -> Bool {
+  identical(@values, before.values)
+    and identical(@lineage, before.lineage)
+    and identical(@permits, before.permits)
+    and @directory.has_holders_of(before.directory)
+    and @directory.keeps_used(before.directory)
 }

@@ -35,6 +35,12 @@ fn Call.presents(self) -> (Holder<T>, Handle<T>)? {
   }
 }
 
+// The holder whose handles a call uses, if there is one. An heir gets its handles from the holder
+// that it replaces.
+fn Call.acts_for(self) -> Holder<T>? {
+  if self is :replace_holder(holder, _) { holder } else { (try @presents()).0 }
+}
+
 fn make<T: Owned>(edit store: HandleTable<T>, take call: Call<T>) {
   claim never panics except [next_count]
   claim store.has_mark_of(old store)
@@ -59,7 +65,8 @@ fn make<T: Owned>(edit store: HandleTable<T>, take call: Call<T>) {
     }
   }
 
-  // A right to a value that was already in the table only spreads from a caller who has it.
+  // A right to a value that was already in the table only spreads from a caller who has it, or from
+  // a departing holder who has it to an heir.
   claim every handle: Handle<T> {
     every right: Right {
       if store.reaches(handle) is some(value_id)
@@ -67,7 +74,18 @@ fn make<T: Owned>(edit store: HandleTable<T>, take call: Call<T>) {
           and store.allows(handle, right) {
         ((old store).reaches(handle) == value_id and (old store).allows(handle, right))
           or (old call).has_right(old store, value_id, right)
+          or (old call).leaves_right(old store, value_id, right)
       }
+    }
+  }
+
+  // Nor does the value itself spread, except through a handle that may be copied or transferred.
+  claim every handle: Handle<T> {
+    if store.reaches(handle) is some(value_id) and (old store).value(value_id) is not none {
+      (old store).reaches(handle) == value_id
+        or (old call).has_right(old store, value_id, :copy)
+        or (old call).has_right(old store, value_id, :transfer)
+        or (old call).leaves_right(old store, value_id, :transfer)
     }
   }
 
@@ -78,10 +96,34 @@ fn make<T: Owned>(edit store: HandleTable<T>, take call: Call<T>) {
     }
   }
 
+  proof reaches_only_stored(store)
   match take call {
     :add_holder => _ = store.add_holder()
     :remove_holder(holder) => _ = store.remove_holder(holder)
-    :replace_holder(holder, heir) => _ = store.replace_holder(holder, heir)
+    :replace_holder(holder, heir) => {
+      succession = store.replace_holder(holder, heir)
+      prove every handle: Handle<T> {
+        if store.works(handle) and not (old store).works(handle) {
+          any entry in succession.inherited {
+            entry.now == handle
+              and (old store).has(holder, entry.was)
+              and (old store).allows(entry.was, :transfer)
+              and store.reaches(handle) == (old store).reaches(entry.was)
+              and store.rights(handle) == (old store).rights(entry.was)
+          }
+        }
+      }
+
+      prove every first: Handle<T> {
+        if (old store).works(first) and is_root(old store, first) { is_root(store, first) }
+      }
+
+      prove every first: Handle<T> {
+        if store.works(first) and (old store).works(first) and controls(old store, first) {
+          controls(store, first)
+        }
+      }
+    }
     :insert(holder, value) => _ = store.insert(holder, value)
     :share(holder, handle, to, grant) => _ = store.copy(holder, handle, to, grant)
     :lend(holder, handle, to, grant) => _ = store.lend(holder, handle, to, grant)
@@ -100,6 +142,8 @@ fn make<T: Owned>(edit store: HandleTable<T>, take call: Call<T>) {
       _ = (store.value_ids(), store.value(value_id) is none, store.holders_of(value_id, right))
     }
   }
+
+  proof reaches_only_stored(store)
 }
 
 // The one function that `make` lets off doesn't panic until a count has reached 2^56.
@@ -157,14 +201,21 @@ pub fn recall_then_call(
 pub fn remove_holder_then_call(
   edit numbers: HandleTable<Int>,
   holder: Holder<Int>,
+  heir: Holder<Int>?,
   calls: [Call<Int>],
 ) {
   proved require numbers.has_holder(holder)
+  proved require if heir is some(other) { other != holder and numbers.has_holder(other) }
   claim succeeds
   claim not numbers.has_holder(holder)
   claim every handle: Handle<Int> { gets_nothing(numbers, holder, handle) }
 
-  _ = numbers.remove_holder(holder)
+  if heir is some(other) {
+    _ = numbers.replace_holder(holder, other)
+  } else {
+    _ = numbers.remove_holder(holder)
+  }
+
   for call in calls {
     // No count gets this high, so the number is only used up while its holder is gone for good.
     invariant numbers.is_dead(holder.handle(Int.max_value()))
@@ -174,7 +225,8 @@ pub fn remove_holder_then_call(
 }
 
 // However a value has been passed around, recalling its first handle leaves nobody else with it.
-// The first handle may be transferred too. Returns who recalled it, and who has the value then.
+// The first handle may be transferred or inherited too. Returns who recalled it, and who has the
+// value then.
 pub fn insert_call_then_recall(
   edit numbers: HandleTable<Int>,
   host: Holder<Int>,
@@ -186,6 +238,7 @@ pub fn insert_call_then_recall(
     every holder in result.1 { holder == result.0 }
   }
 
+  proof reaches_only_stored(numbers)
   var keeper = host, first = numbers.insert(host, value)
   value_id = numbers.value_id(host, first) else panic("a new handle works")
   for call in calls {
@@ -197,6 +250,14 @@ pub fn insert_call_then_recall(
     if call is :transfer(holder, handle, to) and handle == first {
       first = numbers.transfer(holder, handle, to) catch _ { continue }
       keeper = to
+    } else if call is :replace_holder(holder, heir) {
+      succession = numbers.replace_holder(holder, heir) catch _ { continue }
+      if succession.inherited.find_where(entry => entry.was == first) is some(at) {
+        prove is_root(numbers, succession.inherited[at].now)
+        prove controls(numbers, succession.inherited[at].now)
+        first = succession.inherited[at].now
+        keeper = heir
+      }
     } else {
       make(edit numbers, call) catch _ {}
     }
@@ -253,7 +314,7 @@ pub fn let_others_call(
       (old numbers).value(value_id) == now
     }
 
-    if call.presents() is some((holder, _)) and holder == host { continue }
+    if call.acts_for() == host { continue }
     make(edit numbers, call) catch _ {}
   }
 }
@@ -320,6 +381,16 @@ pub fn mix_up_tables(
   }
 }
 
+// A handle works just when it reaches a value, and that value is in the table. So no handle that
+// was there already reaches a new one.
+proof fn reaches_only_stored<T: Owned>(store: HandleTable<T>) {
+  claim every handle: Handle<T> {
+    if store.reaches(handle) is some(value_id) { store.value(value_id) is not none }
+  }
+
+  claim every handle: Handle<T> { store.works(handle) == (store.reaches(handle) is not none) }
+}
+
 spec fn gets_nothing(numbers: HandleTable<Int>, holder: Holder<Int>, handle: Handle<Int>) -> Bool {
   numbers.read(holder, handle) is none and numbers.get(holder, handle) is none
 }
@@ -344,6 +415,17 @@ spec fn Call.has_right(self, store: HandleTable<T>, value_id: ValueId<T>, right:
     and store.has(holder, handle)
     and store.reaches(handle) == value_id
     and store.allows(handle, right)
+}
+
+// Whether the call names an heir for a holder who could transfer a handle that reaches this value
+// with this right.
+spec fn Call.leaves_right(self, store: HandleTable<T>, value_id: ValueId<T>, right: Right) -> Bool {
+  self is :replace_holder(holder, _) and any handle: Handle<T> {
+    store.has(holder, handle)
+      and store.reaches(handle) == value_id
+      and store.allows(handle, right)
+      and store.allows(handle, :transfer)
+  }
 }
 
 spec fn is_root<T: Owned>(store: HandleTable<T>, handle: Handle<T>) -> Bool {

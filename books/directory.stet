@@ -57,6 +57,11 @@ pub spec fn Directory.id_of(self, handle: Handle<T>) -> Id? {
 
 pub spec fn Directory.handle_of(self, id: Id) -> Handle<T>? { @handles.get(id) }
 
+// The latest number that a holder was given, or 0 if there's none.
+pub spec fn Directory.last_number(self, holder: Holder<T>) -> Int {
+  if @accounts.get(holder) is some(account) { account.last_number } else { 0 }
+}
+
 // Whether a handle's number has been used up, so that it can't be issued from now on.
 pub spec fn Directory.is_used(self, handle: Handle<T>) -> Bool {
   if @accounts.get(handle.holder) is some(account) {
@@ -162,6 +167,8 @@ pub fn Directory.remove_holder(edit self, holder: Holder<T>) {
 pub fn Directory.issue(edit self, id: Id, holder: Holder<T>) -> Handle<T> {
   require @has_holder(holder) and not @handles.has(id)
   claim result.owner() == holder and not (old self).is_used(result)
+  claim result.number == (old self).last_number(holder) + 1
+    and @last_number(holder) == result.number
   claim every handle: Handle<T> {
     @id_of(handle) == if handle == result { id } else { (old self).id_of(handle) }
   }
@@ -192,6 +199,7 @@ pub fn Directory.withdraw(edit self, id: Id) {
   }
 
   claim @has_holders_of(old self)
+  claim every holder: Holder<T> { @last_number(holder) == (old self).last_number(holder) }
 
   handle = @handles[id]
   @accounts[handle.holder].ids.remove(handle.number)
