@@ -251,11 +251,38 @@ pub fn insert_call_then_recall(
       first = numbers.transfer(holder, handle, to) catch _ { continue }
       keeper = to
     } else if call is :replace_holder(holder, heir) {
+      spec before = numbers
       succession = numbers.replace_holder(holder, heir) catch _ { continue }
       if succession.inherited.find_where(entry => entry.was == first) is some(at) {
-        prove is_root(numbers, succession.inherited[at].now)
-        prove controls(numbers, succession.inherited[at].now)
-        first = succession.inherited[at].now
+        now = succession.inherited[at].now
+        prove controls(before, first)
+          and numbers.reaches(now) == value_id
+          and before.reaches(first) == value_id
+        prove every entry in succession.inherited {
+          if numbers.reaches(entry.now) == value_id {
+            entry.was == first or before.descends(entry.was, first)
+          }
+        }
+
+        prove every entry in succession.inherited {
+          if entry.was == first { entry.now == now }
+        }
+
+        prove every entry in succession.inherited {
+          if numbers.reaches(entry.now) == value_id {
+            entry.now == now or numbers.descends(entry.now, now)
+          }
+        }
+
+        prove every other: Handle<Int> {
+          if before.works(other) and numbers.reaches(other) == value_id {
+            numbers.descends(other, now)
+          }
+        }
+
+        prove is_root(numbers, now)
+        prove controls(numbers, now)
+        first = now
         keeper = heir
       }
     } else {
