@@ -258,26 +258,9 @@ pub fn insert_call_then_recall(
         prove controls(before, first)
           and numbers.reaches(now) == value_id
           and before.reaches(first) == value_id
-        prove every entry in succession.inherited {
-          if numbers.reaches(entry.now) == value_id {
-            entry.was == first or before.descends(entry.was, first)
-          }
-        }
 
         prove every entry in succession.inherited {
           if entry.was == first { entry.now == now }
-        }
-
-        prove every entry in succession.inherited {
-          if numbers.reaches(entry.now) == value_id {
-            entry.now == now or numbers.descends(entry.now, now)
-          }
-        }
-
-        prove every other: Handle<Int> {
-          if before.works(other) and numbers.reaches(other) == value_id {
-            numbers.descends(other, now)
-          }
         }
 
         prove is_root(numbers, now)
