@@ -48,7 +48,7 @@ one.
 |-|-|
 | `:edit` | `get`, which lets the value be changed in place |
 | `:copy` | `copy` and `lend` |
-| `:transfer` | `transfer` |
+| `:transfer` | `transfer`, and passing to an heir by `replace_holder` |
 | `:redirect` | `redirect` |
 
 Reading, closing, recalling, narrowing and removing a holder need no right. So **look at a value
@@ -88,6 +88,49 @@ can read an `io.File` can write to the file, and the same goes for a connection,
 the name or id of something that's kept elsewhere. Wrap such a value in a type with private fields,
 whose methods that change anything take `edit self`.
 
+## Upgrading a plug-in
+
+`replace_holder` removes a holder, and leaves its handles to an heir. They're still the same
+handles, so whoever could recall, redirect or narrow them still can, and the heir can recall the
+copies that were made from them.
+
+**Only a handle that has the `:transfer` right is inherited.** Any other is closed, as by
+`remove_holder`. So give that right to a loan that should outlast an upgrade, or lend again after.
+
+```stet
+import local/handles { HandleTable, Rights, Succession }
+
+fn main() {
+  var documents = HandleTable<Text>.new()
+  host = documents.add_holder()
+  old_plugin = documents.add_holder()
+  helper = documents.add_holder()
+
+  // The old version has a read-only copy of one document, and passes on its loan of another.
+  payroll = documents.insert(host, "payroll")
+  _ = documents.copy(host, payroll, to: old_plugin, rights: :only(Rights.of([])))
+  if documents.close(host, payroll) is some(text) { dispose(text) }
+  loan = documents.lend(host, documents.insert(host, "draft"), to: old_plugin)
+  passed_on = documents.copy(old_plugin, loan.given, to: helper)
+
+  // Tell the new version its numbers. The read-only copy can't be transferred, so it's closed.
+  new_plugin = documents.add_holder()
+  Succession { inherited, handed_back } = documents.replace_holder(old_plugin, heir: new_plugin)
+  for entry in inherited { Console.print("{entry.was.number} is {entry.now.number}") }  // 2 is 1
+  for text in handed_back { dispose(text) }  // done with payroll
+
+  // The new version can recall the old one's copy, and the host can still recall its loan.
+  draft = new_plugin.handle(1)
+  for text in documents.recall(new_plugin, draft) { dispose(text) }
+  Console.print(documents.read(helper, passed_on) else "canceled")  // canceled
+  Console.print(documents.read(new_plugin, draft) else "canceled")  // draft
+  for text in documents.recall(host, loan.kept) { dispose(text) }
+  Console.print(documents.read(new_plugin, draft) else "canceled")  // canceled
+}
+
+fn dispose(text: Str) { Console.print("done with {text}") }
+```
+
 ## Calls
 
 | Call | What it does |
@@ -105,15 +148,18 @@ whose methods that change anything take `edit self`.
 | `redirect(holder, handle, substitute)` | Makes the handle's descendants reach a new value. |
 | `narrow(holder, handle, without)` | Takes some rights away from the handle's descendants. The handle itself keeps them. |
 | `remove_holder(holder)` | Closes all of a holder's handles, and forgets the holder. |
+| `replace_holder(holder, heir)` | The same, but first moves the handles that may be transferred to the heir, under its next numbers. `inherited` pairs each one's old name with its new one, in the order that the holder got them. A holder can't be its own heir. |
 | `value_id(holder, handle)`, `value_ids()` | Name the value that a handle reaches, or all the values. `value(id)` reads one. |
 | `holders_of(id)`, `handles_of(holder)` | List who can still reach a value, or what a holder has. `holders_of(id, able_to: :edit)` counts only the handles with that right. |
 
 `close`, `recall`, `redirect` and `remove_holder` return the values that have lost their last
-handle, even if that handle had no rights. A change that's refused fails with a `Refusal`, which is
-`:not_held`, `:missing_right` or `:unknown_holder`. For `insert` and `redirect` the failure is a
-`Rejected`, which also carries the value that you passed. Values may be of a `unique` type, but
-not one that says `must finish`. A function can only fail with one type of `Rejected`, so if it uses
-tables of two types, it has to catch the other.
+handle, even if that handle had no rights, and `replace_holder` has them in `handed_back`.
+
+A change that's refused fails with a `Refusal`, which is `:not_held`, `:missing_right` or
+`:unknown_holder`. For `insert` and `redirect` the failure is a `Rejected`, which also carries the
+value that you passed. Values may be of a `unique` type, but not one that says `must finish`. A
+function can only fail with one type of `Rejected`, so if it uses tables of two types, it has to
+catch the other.
 
 ## What the host has to do
 
@@ -125,29 +171,38 @@ tables of two types, it has to catch the other.
   you provide `Random` yourself and it repeats, as two fakes with the same seed do.
 - **Set your own quota,** if you need one. The table doesn't limit how many handles a holder makes.
 - **Decide who may give to whom.** A holder can't decline a handle. So a plug-in that may copy, lend
-  or transfer to anyone can use up another's quota.
+  or transfer to anyone, or name its own heir, can use up another's quota.
 
 On average, a recall, a redirect or a narrowing takes time in proportion to its branch, and
-`remove_holder` to the holder's handles. A list is sorted each time it's asked for. The other calls
-take constant time, however deep the handle lies. With a million handles, each one takes about 370
-bytes, or 400 if it lacks a right, and about a microsecond to make and cancel. A table's memory is
-in proportion to the most handles and holders that it has had at once.
+`remove_holder` to the holder's handles. So does `replace_holder`, apart from sorting them, however
+many descendants they have. A list is sorted each time it's asked for. The other calls take constant
+time, however deep the handle lies. With a million handles, each one takes about 370 bytes, or 400
+if it lacks a right, and about a microsecond to make and cancel. A table's memory is in proportion
+to the most handles and holders that it has had at once.
 
 ## What's proved
 
 - A recall cancels exactly the handle's descendants, and a redirect sends exactly those to the
   substitute. Closing or transferring the handles in between makes no difference.
 - However a value has been passed around, recalling its first handle leaves nobody else with it,
-  even if that handle has been transferred.
+  even if that handle has been transferred or inherited.
+- An inherited handle has the value, the rights, the ancestors and the descendants that it had. So a
+  recall, a redirect or a narrowing reaches it just when it would have before. The handles that the
+  heir and the other holders already had keep their values and their rights.
+- An heir gets just those of the departing holder's handles that have the right to transfer, under
+  its next numbers, in the order of their old ones. The answer names exactly those, once each.
 - A handle never gains a right, and never has one that a handle it descends from lacks.
 - Nobody edits, copies, lends, transfers or redirects through a handle that lacks the right. A
   handle that works can always be read.
+- A value that's in the table only gets to another handle by way of one that may be copied or
+  transferred.
 - A first handle has all four rights. A copy or a loan gets just the rights that were named, or else
   its source's, and a lender's kept handle gets its source's.
 - Narrowing takes just the named rights from exactly the handle's descendants, whatever became of
   the handles in between. Nothing else changes a handle's rights, not even a transfer.
 - If only one holder has some right to a value, nothing that the others do gets them that right. If
-  it's the right to edit, nothing that they do changes the value while it's in the table.
+  it's the right to edit, nothing that they do changes the value while it's in the table. Naming an
+  heir counts as something that the departing holder does.
 - An edit through `get` is seen through every handle to that value, and changes no other value.
 - A handle that has stopped working never works again, and a holder that was removed never comes
   back.
@@ -161,8 +216,9 @@ in proportion to the most handles and holders that it has had at once.
 - The lists have exactly the right holders, handles and values in them, once each. That includes
   the list of who has a given right.
 - A change is refused only for a handle that doesn't work for the caller, a missing right, or a
-  holder that isn't in the table, in that order, and then it changes nothing. A handle that's
-  canceled, made up or someone else's always gets the same refusal, `:not_held`.
+  holder that isn't in the table or is named as its own heir, in that order, and then it changes
+  nothing. A handle that's canceled, made up or someone else's always gets the same refusal,
+  `:not_held`.
 - No call panics, unless one of the table's counts of holders, values or handles has reached 2^56.
   Running out of memory isn't covered, and nor is having about four billion of one at once, which
   fills a Map.

@@ -14,15 +14,16 @@ cd "$work/app"
 stet add "$package" local/handles || test $? = 3
 sed -n 's/.*`\(may use [^`]*\)`.*/  \1/p' "$package/README.md" >> package.stet
 
-# Prints the README's first example, or its second.
+# Prints one of the README's examples, counting from 1.
 example() {
   awk -v wanted="$1" '/^```$/ { inside = 0 } inside && n == wanted; /^```stet$/ { inside = 1; n++ }' \
     "$package/README.md"
 }
 
-mkdir src/rights src/every_call
+mkdir src/rights src/upgrade src/every_call
 example 1 > src/main.stet
 example 2 > src/rights/main.stet
+example 3 > src/upgrade/main.stet
 sed 's|^import handles |import local/handles |' "$package/tests/every_call.stet" \
   > src/every_call/main.stet
 stet release
@@ -37,6 +38,7 @@ expect_comments() {
 
 expect_comments src/main.stet out/main
 expect_comments src/rights/main.stet out/rights
+expect_comments src/upgrade/main.stet out/upgrade
 
 out/every_call > "$work/printed"
 diff -u - "$work/printed" <<END
