@@ -41,8 +41,8 @@ demo/main.stet is a longer program, which also lists who can reach what.
 
 ## Rights
 
-Each handle has any of four rights. A value's first handle has them all, and no handle ever gains
-one.
+Each handle has any of four rights. The one that `insert` returns has them all, and no handle ever
+gains one.
 
 | Right | What needs it |
 |-|-|
@@ -182,54 +182,70 @@ to the most handles and holders that it has had at once.
 
 ## What's proved
 
+A handle's *descendants* are the handles that were copied or lent from it, directly or not, even if
+those in between have been closed or transferred. A value's *first handle* is the one that `insert`
+returned.
+
+**Recalls and redirects**
 - A recall cancels exactly the handle's descendants, and a redirect sends exactly those to the
-  substitute. Closing or transferring the handles in between makes no difference.
-- However a value has been passed around, recalling its first handle leaves nobody else with it,
-  even if that handle has been transferred or inherited.
-- An inherited handle has the value, the rights, the ancestors and the descendants that it had. So a
-  recall, a redirect or a narrowing reaches it just when it would have before. The handles that the
-  heir and the other holders already had keep their values and their rights.
-- An heir gets just those of the departing holder's handles that have the right to transfer, under
-  its next numbers, in the order of their old ones. The answer names exactly those, once each.
-- A handle never gains a right, and never has one that a handle it descends from lacks.
-- Nobody edits, copies, lends, transfers or redirects through a handle that lacks the right. A
-  handle that works can always be read.
-- A value that's in the table only gets to another handle by way of one that may be copied or
-  transferred.
-- A first handle has all four rights. A copy or a loan gets just the rights that were named, or else
-  its source's, and a lender's kept handle gets its source's.
-- Narrowing takes just the named rights from exactly the handle's descendants, whatever became of
-  the handles in between. Nothing else changes a handle's rights, not even a transfer.
-- If only one holder has some right to a value, nothing that the others do gets them that right. If
-  it's the right to edit, nothing that they do changes the value while it's in the table. Naming an
-  heir counts as something that the departing holder does.
-- An edit through `get` is seen through every handle to that value, and changes no other value.
+  substitute.
+- However a value has been passed around, recalling its first handle cancels every other holder's
+  handles to it. That's so even if the first handle has been transferred or inherited.
 - A handle that has stopped working never works again, and a holder that was removed never comes
   back.
-- A handle works only for its own holder, and a number only ever names a handle of the holder that
-  it's used with.
+
+**Rights**
+- A first handle has all four rights. A copy or a loan gets just the rights that were named, or else
+  its source's, and a lender's kept handle gets its source's.
+- A handle never gains a right, and never has one that a handle it descends from lacks.
+- Narrowing takes just the named rights from exactly the handle's descendants. Nothing else changes
+  a handle's rights, not even a transfer.
+- Nobody edits, copies, lends, transfers or redirects through a handle that lacks the right. A
+  handle that works can always be read.
+- Nobody gets a new handle to a stored value, except from one that may be copied or transferred.
+- If only one holder has some right to a value, the others can't get it unless that holder passes it
+  on, or leaves it to an heir.
+- If only one holder may edit a value, the others can't change it. But one who may redirect can
+  still make its own handle's descendants read a substitute.
+
+**Heirs**
+- An heir gets just those of the departing holder's handles that may be transferred, under its next
+  numbers and in their old order. The answer names exactly those, once each.
+- An inherited handle has the value, the rights and the descendants that it had. A recall, a
+  redirect or a narrowing reaches it just when it would have before.
+- The handles that the heir and the other holders already had keep their values and their rights.
+
+**Values**
+- A value stays in the table for just as long as a handle reaches it, and the call that takes away
+  the last one hands it back. No call loses a value, or hands one back twice.
+- An edit through `get` is seen through every handle to that value, and changes no other value.
+- The id of a value that was handed back never names a later value.
+- `holders_of`, `handles_of` and `value_ids` list exactly what they should, once each, even when
+  `holders_of` is asked about one right.
+
+**Refusals and panics**
+- A handle works only for its own holder, and `holder.handle(number)` never names anyone else's.
 - A table never accepts a holder, a handle or a value id from a table with another mark. That two
   tables get different marks is up to chance, and is only tested.
-- A value stays in the table for just as long as a handle reaches it, and the call that takes away
-  the last one hands it back. No value is lost or handed back twice.
-- The id of a value that was handed back never names a later value.
-- The lists have exactly the right holders, handles and values in them, once each. That includes
-  the list of who has a given right.
-- A change is refused only for a handle that doesn't work for the caller, a missing right, or a
-  holder that isn't in the table or is named as its own heir, in that order, and then it changes
-  nothing. A handle that's canceled, made up or someone else's always gets the same refusal,
-  `:not_held`.
-- No call panics, unless one of the table's counts of holders, values or handles has reached 2^56.
-  Running out of memory isn't covered, and nor is having about four billion of one at once, which
-  fills a Map.
+- A change is refused for just three reasons, which are checked in this order: the handle doesn't
+  work for the caller, it lacks a right, or a holder isn't in the table or is named as its own heir.
+- A refused call changes nothing. A handle that's canceled, made up or someone else's always gets
+  the same refusal, `:not_held`.
+- No call panics until the table has made 2^56 holders, values or handles.
 
-Each call's own claims are proved for a table of Int, and for one of a `unique` type that holds a
-Text. The laws that build on them, about `get`, two tables or whole runs of calls, are proved for
-Int. The code is the same for any type, and never looks inside a value.
+**The proofs stop at the table.** They don't cover:
+- A host that passes the wrong holder.
+- What a holder does with a value. It can keep a copy of what it has read, and some values can be
+  changed by reading. One who may edit can overwrite the value, or swap it for another and keep it.
+  The original is then never handed back, and a recall can't reach it.
+- Values that are still in a table when it's dropped. They're dropped too, so to get them back,
+  remove the holders first.
+- A panic from running out of memory, from having about four billion holders, values or handles at
+  once, from printing, or from a `Random` or a cleanup of your own.
 
-The proofs stop at the table. They don't cover a host that passes the wrong holder, a value that
-the host overwrites or drops, or one that can be changed by reading. The claim about panics leaves
-out printing, and any `Random` or cleanup of your own.
+All of these rules are proved for a table of Int. What each change does by itself is also proved for
+a `unique` type that holds a Text. The code is the same for any type, and never looks inside a
+value.
 
 ## What's only tested
 
