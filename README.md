@@ -231,7 +231,7 @@ returned.
   work for the caller, it lacks a right, or a holder isn't in the table or is named as its own heir.
 - A refused call changes nothing. A handle that's canceled, made up or someone else's always gets
   the same refusal, `:not_held`.
-- No call panics until the table has made 2^56 holders, values or handles.
+- No call panics, unless one of the table's counts of holders, values or handles has reached 2^56.
 
 **The proofs stop at the table.** They don't cover:
 - A host that passes the wrong holder.
@@ -243,9 +243,9 @@ returned.
 - A panic from running out of memory, from having about four billion holders, values or handles at
   once, from printing, or from a `Random` or a cleanup of your own.
 
-All of these rules are proved for a table of Int. What each change does by itself is also proved for
-a `unique` type that holds a Text. The code is the same for any type, and never looks inside a
-value.
+All of these rules are proved for a table of Int. What a single call does, apart from `read` and
+`get`, is also proved for a `unique` type that holds a Text. The code is the same for any type, and
+never looks inside a value.
 
 ## What's only tested
 
