@@ -159,3 +159,19 @@ test "a value comes back if its last handle has lost the right to transfer" {
   expect upgrade.inherited.is_empty() and upgrade.handed_back == ["draft"]
   expect documents.value_ids().is_empty()
 }
+
+test "an upgrade that closes a loan doesn't answer as if the holder had held nothing" {
+  var documents = HandleTable<Text>.new()
+  Cast { host, old_plugin, helper, new_plugin, draft } = set_up(edit documents)
+  loan = documents.lend(host, draft, to: old_plugin, rights: :only(Rights.of([:edit, :copy])))
+  passed_on = documents.copy(old_plugin, loan.given, to: helper)
+
+  upgrade = documents.replace_holder(old_plugin, heir: new_plugin)
+  expect upgrade.inherited.is_empty() and upgrade.handed_back.is_empty()
+  expect documents.read(helper, passed_on) == "draft"
+  expect documents.recall(host, loan.kept).is_empty() and not documents.has(helper, passed_on)
+
+  empty_handed = documents.replace_holder(helper, heir: new_plugin)
+  expect empty_handed == Succession { inherited: [], handed_back: [] }
+  expect upgrade != empty_handed
+}
