@@ -115,7 +115,7 @@ fn main() {
 
   // Tell the new version its numbers. The read-only copy can't be transferred, so it's closed.
   new_plugin = documents.add_holder()
-  Succession { inherited, handed_back } = documents.replace_holder(old_plugin, heir: new_plugin)
+  Succession { inherited, handed_back, .. } = documents.replace_holder(old_plugin, heir: new_plugin)
   for entry in inherited { Console.print("{entry.was.number} is {entry.now.number}") }  // 2 is 1
   for text in handed_back { dispose(text) }  // done with payroll
 

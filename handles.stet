@@ -54,9 +54,14 @@ pub data Loan<T> { kept: Handle<T>, given: Handle<T> }
 // and the heir knows it as `now`.
 pub data Inherited<T> { was: Handle<T>, now: Handle<T> }
 
-// What became of a departing holder's handles: those that its heir got, in the order that the
-// holder got them, and the values that nobody can reach any more.
-pub data Succession<T: Owned> { inherited: List<Inherited<T>>, handed_back: List<T> }
+// What became of a departing holder's handles: those that its heir got, those that were closed
+// instead, and the values that nobody can reach any more. Both lists of handles are in the order
+// that the holder got them.
+pub data Succession<T: Owned> {
+  inherited: List<Inherited<T>>,
+  closed: List<Handle<T>> = [],
+  handed_back: List<T>,
+}
 
 // A table can't be copied, since a copy would hand each value back a second time, and would go on
 // honoring the handles that the original cancels.
@@ -302,7 +307,21 @@ pub fn HandleTable.replace_holder(edit self, holder: Holder<T>, heir: Holder<T>)
     }
   }
 
-  // They get the heir's next numbers, and those are the only handles that didn't work before.
+  // No handle goes without the host being told. Each of the holder's that isn't named as inherited
+  // is named as closed, once and in order, and nothing else is.
+  claim if succeeds {
+    every handle: Handle<T> {
+      result.closed.has(handle)
+        == ((old self).has(holder, handle)
+          and every entry in result.inherited { entry.was != handle })
+    }
+  }
+
+  claim if succeeds {
+    every at in 1..result.closed.size { result.closed[at - 1].number < result.closed[at].number }
+  }
+
+  // The inherited handles get the heir's next numbers, and are the only ones that are new.
   claim if succeeds {
     every at, entry in result.inherited {
       entry.now.owner() == heir and entry.now.number == last + at + 1

@@ -54,6 +54,7 @@ the handle lacks a right that this needs
 [holder 1] can edit
 hung up on replica
 handle 4 of holder 2 is now handle 1 of holder 3
+handle 5 of holder 2 was closed
 hung up on queue
 hung up on database (busy)
 the table has no such holder

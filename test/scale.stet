@@ -82,8 +82,8 @@ fn small_narrowings_in_a_large_table(edit scene: Scene) {
 fn inherited_chain(edit scene: Scene) {
   _ = scene.chain(count)
   heir = scene.numbers.add_holder()
-  Succession { inherited, handed_back } = scene.numbers.replace_holder(scene.plugin, heir)
-  confirm(inherited.size == count and handed_back.is_empty())
+  Succession { inherited, closed, handed_back } = scene.numbers.replace_holder(scene.plugin, heir)
+  confirm(inherited.size == count and closed.is_empty() and handed_back.is_empty())
   for at, handle in inherited {
     confirm(handle.was == scene.plugin.handle(at + 1) and handle.now == heir.handle(at + 1))
   }

@@ -37,8 +37,10 @@ fn main() {
   hang_up(connections.recall(host, first))
   heir = connections.add_holder()
   _ = connections.insert(plugin, Connection { name: "queue" })
-  Succession { inherited, handed_back } = connections.replace_holder(plugin, heir)
+  _ = connections.copy(host, first, to: plugin, rights: :only(Rights.of([])))
+  Succession { inherited, closed, handed_back } = connections.replace_holder(plugin, heir)
   for handle in inherited { Console.print("{handle.was} is now {handle.now}") }
+  for handle in closed { Console.print("{handle} was closed") }
   hang_up(handed_back)
   hang_up(connections.remove_holder(heir))
   if take connections.close(host, first) is some(connection) { hang_up([connection]) }

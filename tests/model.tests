@@ -75,11 +75,12 @@ fn Step.rights_needed(self) -> List<Right> {
 }
 
 // What a call did: why it was refused, the handles that it made, what those were known as before if
-// they were inherited, and the values that it handed back.
+// they were inherited, those that were closed instead, and the values that it handed back.
 data Outcome {
   refusal: Refusal? = none,
   made: List<(Int, Int)> = [],
   were: List<(Int, Int)> = [],
+  closed: List<(Int, Int)> = [],
   handed_back: List<Int> = [],
 }
 
@@ -168,14 +169,22 @@ fn Model.change(edit self, step: Step, new_value: Int) -> List<Size> {
 
 fn Model.names(self) -> List<(Int, Int)> { @records.map(record => (record.holder, record.number)) }
 
+// A holder's numbers count up, so these are in the order that it got them.
+fn Model.working_names(self, holder: Who) -> List<(Int, Int)> {
+  @records.filter(r => r.works and r.holder == holder).map(r => (Int(holder), r.number)).sorted()
+}
+
 fn Model.run(edit self, step: Step, new_value: Int) -> Outcome {
   if step.action is :insert | :redirect { @unreturned.push(new_value) }
   refusal = @refusal(step)
   names_before = @names()
+  held_before = @working_names(step.caller)
   changed = if refusal is none { @change(step, new_value) } else { [] }
   names = @names()
-  were = if step.action is :replace_holder { changed.map(at => names_before[at]) } else { [] }
-  Outcome { refusal, made: changed.map(at => names[at]), were, handed_back: @hand_back() }
+  is_upgrade = step.action is :replace_holder and refusal is none
+  were = if is_upgrade { changed.map(at => names_before[at]) } else { [] }
+  closed = if is_upgrade { held_before.filter(name => not were.has(name)) } else { [] }
+  Outcome { refusal, made: changed.map(at => names[at]), were, closed, handed_back: @hand_back() }
 }
 
 port Shredder {
@@ -212,11 +221,12 @@ fn Real.call(edit self, step: Step, new_value: Int) -> Outcome {
     }
     :remove_holder => returned(@tickets.remove_holder(caller))
     :replace_holder => {
-      Succession { inherited, handed_back } = @tickets.replace_holder(caller, heir: to)
+      Succession { inherited, closed, handed_back } = @tickets.replace_holder(caller, heir: to)
       Outcome {
         ..returned(handed_back),
         made: inherited.map(passed => @name(passed.now)),
         were: inherited.map(passed => @name(passed.was)),
+        closed: closed.map(gone => @name(gone)),
       }
     }
     :insert => @made([@tickets.insert(caller, Ticket { number: new_value })])
