@@ -1,12 +1,7 @@
 # Notes
 
 ## Open questions
-- **Should an heir get the handles that lack the transfer right?** The ticket says that it takes
-  over the departing holder's handles, and all of those in its cases have that right. But that moves
-  a handle to another holder, which rule 11 forbids without it. So such a handle is closed, as in
-  any removal, and isn't in the answer's pairs. The cost is that a read-only loan has to be made
-  again after an upgrade, unless it was given `:transfer`. The other way is to exempt heirs from
-  rule 11, but then a handle that its giver tied to one holder could end up with any other.
+None.
 
 ## Rules that must always hold
 1. Recalling a handle cancels everything that was copied from it, directly or not, even if the
@@ -23,11 +18,13 @@
 9. A table's memory is bounded by the most handles and holders that it has had at once, however many
    have come and gone.
 10. A handle never gains a right, and never has one that a handle it descends from lacks.
-11. Nobody edits, copies, lends, transfers or redirects through a handle that lacks the right.
+11. Nobody edits, copies, lends, transfers or redirects through a handle that lacks the right, and
+    an heir never gets one that lacks the right to transfer.
 12. Narrowing takes just the named rights from exactly the handle's descendants, even if the handles
     in between were closed or transferred.
 13. A recall, a redirect or a narrowing reaches an inherited handle just when it would have before.
-14. The answer to a removal with an heir names exactly the handles that the heir got, once each.
+14. The answer to a removal with an heir names each working handle of the departing holder exactly
+    once: as inherited if the heir got it, and otherwise as closed. It names no other.
 
 ## Other rules
 - Another table's holder is refused as `:unknown_holder`, and its handle as `:not_held`. Its value

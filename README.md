@@ -95,7 +95,9 @@ handles, so whoever could recall, redirect or narrow them still can, and the hei
 copies that were made from them.
 
 **Only a handle that has the `:transfer` right is inherited.** Any other is closed, as by
-`remove_holder`. So give that right to a loan that should outlast an upgrade, or lend again after.
+`remove_holder`, and the answer names it in `closed`. Its copies keep working, and the heir can't
+recall them. So give that right to a loan that should outlast an upgrade, or else recall the loan
+and lend again.
 
 ```stet
 import local/handles { HandleTable, Rights, Succession }
@@ -115,8 +117,10 @@ fn main() {
 
   // Tell the new version its numbers. The read-only copy can't be transferred, so it's closed.
   new_plugin = documents.add_holder()
-  Succession { inherited, handed_back, .. } = documents.replace_holder(old_plugin, heir: new_plugin)
+  Succession { inherited, closed, handed_back } =
+    documents.replace_holder(old_plugin, heir: new_plugin)
   for entry in inherited { Console.print("{entry.was.number} is {entry.now.number}") }  // 2 is 1
+  for handle in closed { Console.print("{handle.number} was closed") }  // 1 was closed
   for text in handed_back { dispose(text) }  // done with payroll
 
   // The new version can recall the old one's copy, and the host can still recall its loan.
@@ -148,7 +152,7 @@ fn dispose(text: Str) { Console.print("done with {text}") }
 | `redirect(holder, handle, substitute)` | Makes the handle's descendants reach a new value. |
 | `narrow(holder, handle, without)` | Takes some rights away from the handle's descendants. The handle itself keeps them. |
 | `remove_holder(holder)` | Closes all of a holder's handles, and forgets the holder. |
-| `replace_holder(holder, heir)` | The same, but first moves the handles that may be transferred to the heir, under its next numbers. `inherited` pairs each one's old name with its new one, in the order that the holder got them. A holder can't be its own heir. |
+| `replace_holder(holder, heir)` | The same, but first moves the handles that may be transferred to the heir, under its next numbers. `inherited` pairs each one's old name with its new one, and `closed` has the old names of the rest, both in the order that the holder got them. A holder can't be its own heir. |
 | `value_id(holder, handle)`, `value_ids()` | Name the value that a handle reaches, or all the values. `value(id)` reads one. |
 | `holders_of(id)`, `handles_of(holder)` | List who can still reach a value, or what a holder has. `holders_of(id, able_to: :edit)` counts only the handles with that right. |
 
@@ -210,7 +214,9 @@ returned.
 
 **Heirs**
 - An heir gets just those of the departing holder's handles that may be transferred, under its next
-  numbers and in their old order. The answer names exactly those, once each.
+  numbers and in their old order.
+- The answer names each of the departing holder's working handles exactly once: as inherited if the
+  heir got it, and otherwise as closed. Both lists are in the old order, and name nothing else.
 - An inherited handle has the value, the rights and the descendants that it had. A recall, a
   redirect or a narrowing reaches it just when it would have before.
 - The handles that the heir and the other holders already had keep their values and their rights.

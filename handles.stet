@@ -275,7 +275,7 @@ pub fn HandleTable.remove_holder(edit self, holder: Holder<T>) -> List<T> fails 
 
 // Removes a holder and leaves its handles to an heir, as when a plug-in is upgraded. Each one moves
 // as by `transfer`, in the order that the holder got them. So one that lacks the right to transfer
-// isn't inherited, and is closed as by `remove_holder`.
+// isn't inherited. It's closed as by `remove_holder`, and the answer names it in `closed`.
 pub fn HandleTable.replace_holder(edit self, holder: Holder<T>, heir: Holder<T>) -> Succession<T>
     fails Refusal {
   spec last = (old @directory).last_number(heir)
@@ -423,7 +423,8 @@ pub fn HandleTable.replace_holder(edit self, holder: Holder<T>, heir: Holder<T>)
 
   prove @keeps_rights(old self) and @keeps_lineage(old self)
 
-  Succession { inherited, handed_back: @remove_holder(holder) }
+  closed = @handles_of(holder)
+  Succession { inherited, closed, handed_back: @remove_holder(holder) }
 }
 
 // Stores a value, and gives the holder the first handle to it, which has every right.

@@ -92,6 +92,19 @@ fn inherited_chain(edit scene: Scene) {
   confirm(scene.numbers.handles_of(heir).is_empty())
 }
 
+// Every other handle lacks the right to transfer.
+fn half_inherited_fan(edit scene: Scene) {
+  for _ in 0..count / 2 {
+    _ = scene.numbers.copy(scene.host, scene.root, to: scene.plugin, rights: :only(Rights.of([])))
+    _ = scene.numbers.copy(scene.host, scene.root, to: scene.plugin)
+  }
+
+  upgrade = scene.numbers.replace_holder(scene.plugin, heir: scene.numbers.add_holder())
+  confirm(upgrade.inherited.size == count / 2 and upgrade.closed.size == count / 2)
+  for at, handle in upgrade.closed { confirm(handle == scene.plugin.handle(2 * at + 1)) }
+  _ = scene.numbers.recall(scene.host, scene.root)
+}
+
 // An heir of one handle mustn't pay for its descendants, or for what the heir already has.
 fn small_successions_above_a_large_fan(edit scene: Scene) {
   var keeper = scene.numbers.add_holder()
@@ -136,5 +149,6 @@ fn main() {
   measure("small recalls in a large table", small_recalls_in_a_large_table)
   measure("small narrowings in a large table", small_narrowings_in_a_large_table)
   measure("a deep chain that's inherited", inherited_chain)
+  measure("a wide fan, of which half is inherited", half_inherited_fan)
   measure("small successions above a large fan", small_successions_above_a_large_fan)
 }

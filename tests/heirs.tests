@@ -160,7 +160,7 @@ test "a value comes back if its last handle has lost the right to transfer" {
   expect documents.value_ids().is_empty()
 }
 
-test "an upgrade that closes a loan doesn't answer as if the holder had held nothing" {
+test "an upgrade names the loan that it closed, and not a copy that was already recalled" {
   var documents = HandleTable<Text>.new()
   Cast { host, old_plugin, helper, new_plugin, draft } = set_up(edit documents)
   loan = documents.lend(host, draft, to: old_plugin, rights: :only(Rights.of([:edit, :copy])))
@@ -168,10 +168,29 @@ test "an upgrade that closes a loan doesn't answer as if the holder had held not
 
   upgrade = documents.replace_holder(old_plugin, heir: new_plugin)
   expect upgrade.inherited.is_empty() and upgrade.handed_back.is_empty()
+  expect upgrade.closed == [old_plugin.handle(1)]
   expect documents.read(helper, passed_on) == "draft"
   expect documents.recall(host, loan.kept).is_empty() and not documents.has(helper, passed_on)
 
   empty_handed = documents.replace_holder(helper, heir: new_plugin)
   expect empty_handed == Succession { inherited: [], handed_back: [] }
   expect upgrade != empty_handed
+}
+
+test "an upgrade names each handle as inherited or as closed, in the order that they were got" {
+  var documents = HandleTable<Text>.new()
+  Cast { host, old_plugin, helper, new_plugin, draft } = set_up(edit documents)
+  for text in ["a", "b"] { _ = documents.insert(old_plugin, text) }
+  _ = documents.copy(host, draft, to: old_plugin, rights: :only(Rights.of([])))
+  helpers_own = documents.insert(helper, "c")
+  _ = documents.copy(helper, helpers_own, to: old_plugin, rights: :only(Rights.of([:edit])))
+  expect documents.close(helper, helpers_own) is none
+  _ = documents.copy(host, draft, to: old_plugin, rights: :only(Rights.of([:transfer])))
+  loan = documents.lend(host, draft, to: old_plugin)
+  documents.narrow(host, loan.kept, without: Rights.of([:transfer]))
+  expect documents.close(old_plugin, old_plugin.handle(1)) == "a"
+
+  upgrade = documents.replace_holder(old_plugin, heir: new_plugin)
+  expect pairs(upgrade) == [(2, 1), (5, 2)] and upgrade.handed_back == ["c"]
+  expect upgrade.closed == [3, 4, 6].map(number => old_plugin.handle(number))
 }
