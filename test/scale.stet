@@ -127,6 +127,25 @@ fn small_successions_above_a_large_fan(edit scene: Scene) {
   _ = scene.numbers.recall(scene.host, scene.root)
 }
 
+// A host that enforces a quota counts the plug-in's handles before each copy.
+fn copies_at_a_quota(edit scene: Scene) {
+  quota = 100_000
+  given = scene.numbers.copy(scene.host, scene.root, to: scene.plugin)
+  for _ in 1..quota {
+    _ = scene.numbers.copy(scene.plugin, given, to: scene.plugin)
+  }
+
+  start = Clock.monotonic()
+  for round in 0..20_000 {
+    _ = scene.numbers.close(scene.plugin, scene.plugin.handle(round + 2))
+    confirm(scene.numbers.handles_of(scene.plugin).size == quota - 1)
+    _ = scene.numbers.copy(scene.plugin, given, to: scene.plugin)
+  }
+
+  if Clock.monotonic() - start >= 1s { panic("enforcing a quota stalled the host") }
+  _ = scene.numbers.recall(scene.host, scene.root)
+}
+
 // Every shape ends with the root as the only handle.
 fn measure<E>(title: Str, shape: fn(edit Scene) fails E) {
   var numbers = HandleTable<Int>.new()
@@ -151,4 +170,5 @@ fn main() {
   measure("a deep chain that's inherited", inherited_chain)
   measure("a wide fan, of which half is inherited", half_inherited_fan)
   measure("small successions above a large fan", small_successions_above_a_large_fan)
+  measure("copies at a quota", copies_at_a_quota)
 }
