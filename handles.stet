@@ -7,6 +7,7 @@
 pub module
 
 import clock
+import cost
 import ./books/directory { Directory }
 import ./books/ids { Id, Mark }
 import ./books/lineage { Lineage }
@@ -175,6 +176,15 @@ pub fn HandleTable.handles_of(self, holder: Holder<T>) -> List<Handle<T>> {
   claim every at in 1..result.size { result[at - 1].number < result[at].number }
 
   @directory.handles_of(holder)
+}
+
+// Returns how many working handles a holder has, whatever their rights. It takes constant time, so
+// a host can check a quota before every call. A holder that isn't in the table has 0.
+pub fn HandleTable.handle_count(self, holder: Holder<T>) -> Size {
+  claim result == @handles_of(holder).size
+  claim cost.steps() <= 10
+
+  @handles_of(holder).size
 }
 
 // Returns the id of each value that someone can still reach, oldest first.

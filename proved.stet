@@ -139,6 +139,7 @@ fn make<T: Owned>(edit store: HandleTable<T>, take call: Call<T>) {
       _ = (store.has_holder(holder), store.has(holder, handle), store.handles_of(holder))
       _ = (store.get(holder, handle) is none, store.value_id(holder, handle), holder.handle(number))
       _ = (store.read(holder, handle) is none, store.rights_of(holder, handle))
+      _ = store.handle_count(holder)
       _ = (store.value_ids(), store.value(value_id) is none, store.holders_of(value_id, right))
     }
   }

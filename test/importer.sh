@@ -44,7 +44,7 @@ out/every_call > "$work/printed"
 diff -u - "$work/printed" <<END
 true false
 false
-[handle 1 of holder 2]
+[handle 1 of holder 2] 1
 value 1 is reached by [holder 1, holder 2]
 database (busy)
 database (busy)

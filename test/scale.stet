@@ -138,7 +138,7 @@ fn copies_at_a_quota(edit scene: Scene) {
   start = Clock.monotonic()
   for round in 0..20_000 {
     _ = scene.numbers.close(scene.plugin, scene.plugin.handle(round + 2))
-    confirm(scene.numbers.handles_of(scene.plugin).size == quota - 1)
+    confirm(scene.numbers.handle_count(scene.plugin) == quota - 1)
     _ = scene.numbers.copy(scene.plugin, given, to: scene.plugin)
   }
 

@@ -17,7 +17,7 @@ fn main() {
   Console.print("{connections.has_holder(plugin)} {connections.has(plugin, given)}")
   var elsewhere = HandleTable<Connection>.new()
   Console.print("{connections.has(elsewhere.add_holder(), first)}")
-  Console.print("{connections.handles_of(plugin)}")
+  Console.print("{connections.handles_of(plugin)} {connections.handle_count(plugin)}")
   for value_id in connections.value_ids() {
     Console.print("{value_id} is reached by {connections.holders_of(value_id)}")
   }

@@ -281,6 +281,7 @@ fn expect_same_state(real: Real, model: Model) {
     }
 
     expect real.tickets.handles_of(holder) == working
+    expect real.tickets.handle_count(holder) == working.size
     expect real.tickets.has_holder(holder) == model.members[who].is_present
   }
 
