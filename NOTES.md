@@ -25,6 +25,7 @@ None.
 13. A recall, a redirect or a narrowing reaches an inherited handle just when it would have before.
 14. The answer to a removal with an heir names each working handle of the departing holder exactly
     once: as inherited if the heir got it, and otherwise as closed. It names no other.
+15. A holder's count always equals the number of handles that are listed for it.
 
 ## Other rules
 - Another table's holder is refused as `:unknown_holder`, and its handle as `:not_held`. Its value

@@ -155,6 +155,7 @@ fn dispose(text: Str) { Console.print("done with {text}") }
 | `replace_holder(holder, heir)` | The same, but first moves the handles that may be transferred to the heir, under its next numbers. `inherited` pairs each one's old name with its new one, and `closed` has the old names of the rest, both in the order that the holder got them. A holder can't be its own heir. |
 | `value_id(holder, handle)`, `value_ids()` | Name the value that a handle reaches, or all the values. `value(id)` reads one. |
 | `holders_of(id)`, `handles_of(holder)` | List who can still reach a value, or what a holder has. `holders_of(id, able_to: :edit)` counts only the handles with that right. |
+| `handle_count(holder)` | Says how many working handles a holder has, in constant time. Kept handles count, and so do those with no rights. A removed holder has 0, as does another table's. |
 
 `close`, `recall`, `redirect` and `remove_holder` return the values that have lost their last
 handle, even if that handle had no rights, and `replace_holder` has them in `handed_back`.
@@ -174,6 +175,7 @@ catch the other.
   because they have the wrong mark. Two tables have the same mark by a chance of one in 2^63, or if
   you provide `Random` yourself and it repeats, as two fakes with the same seed do.
 - **Set your own quota,** if you need one. The table doesn't limit how many handles a holder makes.
+  Ask `handle_count` before each call that would give it more.
 - **Decide who may give to whom.** A holder can't decline a handle. So a plug-in that may copy, lend
   or transfer to anyone, or name its own heir, can use up another's quota.
 
@@ -228,6 +230,8 @@ returned.
 - The id of a value that was handed back never names a later value.
 - `holders_of`, `handles_of` and `value_ids` list exactly what they should, once each, even when
   `holders_of` is asked about one right.
+- `handle_count` always equals the number of handles that `handles_of` lists. It takes a fixed
+  number of steps however large the table is, counting a lookup in a map as constant.
 
 **Refusals and panics**
 - A handle works only for its own holder, and `holder.handle(number)` never names anyone else's.

@@ -184,7 +184,7 @@ pub fn HandleTable.handle_count(self, holder: Holder<T>) -> Size {
   claim result == @handles_of(holder).size
   claim cost.steps() <= 10
 
-  @handles_of(holder).size
+  @directory.handle_count(holder)
 }
 
 // Returns the id of each value that someone can still reach, oldest first.

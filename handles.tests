@@ -15,6 +15,10 @@ fn set_up(edit documents: HandleTable<Text>) -> Cast {
   Cast { host, plugin, helper, other, report: documents.insert(host, "report") }
 }
 
+fn counts(documents: HandleTable<Text>, holders: [Holder<Text>]) -> List<Int> {
+  holders.map(holder => Int(documents.handle_count(holder)))
+}
+
 test "closing the only handle hands the value back, once" {
   var documents = HandleTable<Text>.new()
   Cast { host, report, .. } = set_up(edit documents)
@@ -108,6 +112,32 @@ test "the table lists who can reach each value" {
   expect documents.value(report_id) == "report"
   expect documents.holders_of(report_id) == [plugin, helper]
   expect documents.holders_of(memo_id) == [other]
+}
+
+test "a holder's count follows each call, and includes kept handles and those with no rights" {
+  var documents = HandleTable<Text>.new(), elsewhere = HandleTable<Text>.new()
+  Cast { host, plugin, helper, other, report } = set_up(edit documents)
+  everyone = [host, plugin, helper, other]
+  expect counts(documents, everyone) == [1, 0, 0, 0]
+  loan = documents.lend(host, report, to: plugin)
+  expect counts(documents, everyone) == [2, 1, 0, 0]
+  movable = documents.copy(plugin, loan.given, to: helper)
+  tied = documents.copy(plugin, loan.given, to: helper, rights: :only(Rights.of([])))
+  expect counts(documents, everyone) == [2, 1, 2, 0]
+
+  expect documents.transfer(helper, tied, to: other) fails :missing_right
+  expect counts(documents, everyone) == [2, 1, 2, 0]
+  _ = documents.transfer(helper, movable, to: other)
+  expect counts(documents, everyone) == [2, 1, 1, 1]
+  expect documents.close(plugin, loan.given) is none
+  expect counts(documents, everyone) == [2, 0, 1, 1]
+  expect documents.recall(host, loan.kept).is_empty()
+  expect counts(documents, everyone) == [2, 0, 0, 0]
+
+  stranger = set_up(edit elsewhere).host
+  expect elsewhere.handle_count(stranger) == 1 and documents.handle_count(stranger) == 0
+  expect documents.remove_holder(host) == ["report"]
+  expect counts(documents, everyone) == [0, 0, 0, 0]
 }
 
 test "a value that has been handed back isn't listed" {

@@ -114,6 +114,13 @@ pub fn Directory.handles_of(self, holder: Holder<T>) -> List<Handle<T>> {
   account.ids.items.keys().sorted().map(number => holder.handle(number))
 }
 
+pub fn Directory.handle_count(self, holder: Holder<T>) -> Size {
+  claim result == @handles_of(holder).size
+
+  account = @accounts.get(holder) else return 0
+  account.ids.items.size
+}
+
 // Returns the ids that a holder has, in no particular order.
 pub fn Directory.ids_of(self, holder: Holder<T>) -> List<Id> {
   require @has_holder(holder)

@@ -22,6 +22,10 @@ fn pairs(succession: Succession<Text>) -> List<(Int, Int)> {
   succession.inherited.map(handle => (handle.was.number, handle.now.number))
 }
 
+fn counts(documents: HandleTable<Text>, holders: [Holder<Text>]) -> List<Int> {
+  holders.map(holder => Int(documents.handle_count(holder)))
+}
+
 fn readable(documents: HandleTable<Text>, holder: Holder<Text>) -> List<Text> {
   documents.handles_of(holder)
     .filter_map(handle => documents.read(holder, handle).map(text => copy text))
@@ -189,8 +193,11 @@ test "an upgrade names each handle as inherited or as closed, in the order that 
   loan = documents.lend(host, draft, to: old_plugin)
   documents.narrow(host, loan.kept, without: Rights.of([:transfer]))
   expect documents.close(old_plugin, old_plugin.handle(1)) == "a"
+  everyone = [host, old_plugin, helper, new_plugin]
+  expect counts(documents, everyone) == [2, 5, 0, 0]
 
   upgrade = documents.replace_holder(old_plugin, heir: new_plugin)
   expect pairs(upgrade) == [(2, 1), (5, 2)] and upgrade.handed_back == ["c"]
   expect upgrade.closed == [3, 4, 6].map(number => old_plugin.handle(number))
+  expect counts(documents, everyone) == [2, 0, 0, 2]
 }
