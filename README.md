@@ -8,7 +8,7 @@ Add it to a project with `stet add DIR local/handles`, where DIR is this folder.
 `may use Random` below its entry in package.stet, since each new table draws a random mark.
 
 ```stet
-import local/handles { HandleTable }
+import local/handles { HandleTable, Holder, Loan }
 
 fn main() {
   var documents = HandleTable<Text>.new()
@@ -23,15 +23,19 @@ fn main() {
   if documents.close(plugin, loan.given) is some(text) { dispose(text) }
   Console.print(documents.read(helper, passed_on) else "canceled")  // payroll
 
-  // The host can still redirect that branch, or recall it.
-  for text in documents.redirect(host, loan.kept, "redacted") { dispose(text) }
+  // The host can still redact that branch, or recall it.
+  redact(edit documents, host, loan)
   Console.print(documents.read(helper, passed_on) else "canceled")  // redacted
-  for text in documents.recall(host, loan.kept) { dispose(text) }  // done with redacted
+  for text in documents.recall(host, loan.kept) { dispose(text) }   // done with redacted
   Console.print(documents.read(helper, passed_on) else "canceled")  // canceled
 
   // The document comes back when its last handle goes.
   if documents.close(host, loan.kept) is some(text) { dispose(text) }
   if documents.close(host, payroll) is some(text) { dispose(text) }  // done with payroll
+}
+
+fn redact(edit documents: HandleTable<Text>, host: Holder<Text>, loan: Loan<Text>) {
+  for text in documents.redirect(host, loan.kept, "redacted") { dispose(text) }
 }
 
 fn dispose(text: Str) { Console.print("done with {text}") }

@@ -28,6 +28,10 @@ sed 's|^import handles |import local/handles |' "$package/tests/every_call.stet"
   > src/every_call/main.stet
 stet release
 
+# tests/first_example.tests tries the README's first example on plug-ins that misbehave.
+sed 's|^import handles |import local/handles |' "$package/tests/first_example.stet" \
+  | diff -u src/main.stet -
+
 # In the README's examples, a comment at the end of a line is what that line prints.
 expect_comments() {
   sed -n 's|.*[^ ]  // ||p' "$1" > "$work/promised"
