@@ -1,6 +1,7 @@
 // Hosts copy the README's first example, so this tries its functions on plug-ins that misbehave.
 // test/importer.sh checks that first_example.stet is still the same as that example.
-import handles { Handle, Rejected }
+import handles { Grant, Handle, Rejected, Right, Rights }
+import random
 
 // The host has inserted "draft", as its number 1.
 data Cast { host: Holder<Text>, plugin: Holder<Text>, helper: Holder<Text>, draft: Handle<Text> }
@@ -26,4 +27,60 @@ test "a plug-in can't undo a redaction by redirecting or by editing" {
 
   expect documents.get(plugin, loan.given) is none
   expect documents.read(helper, passed_on) == "redacted"
+}
+
+// Whatever can be done with a handle.
+type Move = share | lend | transfer | close | recall | redirect | narrow | overwrite | leave_to_heir
+
+fn draw_rights(edit rng: random.Rng) -> Rights {
+  Rights.of(Right.all.filter(_ => rng.below(4) > 0))
+}
+
+fn draw_grant(edit rng: random.Rng) -> Grant {
+  if rng.below(2) == 0 { :same } else { :only(draw_rights(edit rng)) }
+}
+
+// The plug-in or its helper makes any call with one of its handles, and may be refused. It may give
+// to anyone, even the host. Neither inserts a value, so all that they have comes from the loan.
+fn misbehave(edit documents: HandleTable<Text>, cast: Cast, edit rng: random.Rng) {
+  everyone = [cast.host, cast.plugin, cast.helper]
+  caller = everyone[1 + rng.below(2)]
+  to = everyone[rng.below(3)]
+  handle = rng.choice(documents.handles_of(caller)) else return
+
+  // Copies are the commonest, so that the branch grows.
+  moves = Move.all[..] + [:share, :lend, :share, :lend]
+  {
+    match moves[rng.below(moves.size)] {
+      :share => _ = documents.copy(caller, handle, to, draw_grant(edit rng))
+      :lend => _ = documents.lend(caller, handle, to, draw_grant(edit rng))
+      :transfer => _ = documents.transfer(caller, handle, to)
+      :close => _ = documents.close(caller, handle)
+      :recall => _ = documents.recall(caller, handle)
+      :redirect => _ = documents.redirect(caller, handle, "draft")
+      :narrow =>
+        documents.narrow(caller, handle, without: Rights.all().without(draw_rights(edit rng)))
+      :overwrite => if edit documents.get(caller, handle) is some(text) { text = "draft" }
+      :leave_to_heir => _ = documents.replace_holder(caller, heir: to)
+    }
+  } catch _ {}
+}
+
+test "whatever the borrowers do, a redacted loan's copies all read the substitute" (seed: u64) {
+  var documents = HandleTable<Text>.new(), rng = random.new(seed)
+  cast = set_up(edit documents)
+  loan = documents.lend(cast.host, cast.draft, to: cast.plugin, rights: draw_grant(edit rng))
+  for _ in 0..rng.below(20) { misbehave(edit documents, cast, edit rng) }
+  redact(edit documents, cast.host, loan)
+
+  for _ in 0..30 {
+    for holder in [cast.host, cast.plugin, cast.helper] {
+      for handle in documents.handles_of(holder) {
+        is_hosts_own = handle == cast.draft or handle == loan.kept
+        expect documents.read(holder, handle) == if is_hosts_own { "draft" } else { "redacted" }
+      }
+    }
+
+    misbehave(edit documents, cast, edit rng)
+  }
 }
