@@ -51,8 +51,8 @@ None.
   edit the substitute either.
 - A copy that's made after a redirect reaches what its source reaches. So a new copy of the giver's
   handle gets the original, and a new copy of a redirected handle gets the substitute.
-- A redirect overrides earlier ones in its branch, and can't be undone. To restore access, recall
-  the branch and give a new copy.
+- A redirect overrides earlier ones in its branch, and no call sends a handle back to the value that
+  it had. To restore access, recall the branch and give a new copy.
 - Dropping a table drops the values that are still in it. To get them back, remove the holders
   first.
 - A substitute that no handle ends up reaching is handed straight back.

@@ -8,7 +8,7 @@ Add it to a project with `stet add DIR local/handles`, where DIR is this folder.
 `may use Random` below its entry in package.stet, since each new table draws a random mark.
 
 ```stet
-import local/handles { HandleTable, Holder, Loan }
+import local/handles { HandleTable, Holder, Loan, Rights }
 
 fn main() {
   var documents = HandleTable<Text>.new()
@@ -34,7 +34,9 @@ fn main() {
   if documents.close(host, payroll) is some(text) { dispose(text) }  // done with payroll
 }
 
+// With either of these rights, a borrower could put back the text that it has read.
 fn redact(edit documents: HandleTable<Text>, host: Holder<Text>, loan: Loan<Text>) {
+  documents.narrow(host, loan.kept, without: Rights.of([:edit, :redirect]))
   for text in documents.redirect(host, loan.kept, "redacted") { dispose(text) }
 }
 
@@ -91,6 +93,15 @@ set, with `of`, `all`, `has`, `has_all`, `without` and `==`.
 can read an `io.File` can write to the file, and the same goes for a connection, shared memory, or
 the name or id of something that's kept elsewhere. Wrap such a value in a type with private fields,
 whose methods that change anything take `edit self`.
+
+## Redacting a loan
+
+**Take away `:edit` and `:redirect` before you redirect,** as `redact` does in the first example. A
+redirect changes no rights, so a borrower with either one could put back the text that it read
+earlier, and its helpers' handles would read that again.
+
+That protects the handles below the kept one. A borrower still knows what it has read, and whoever
+has a handle above the kept one, with `:redirect`, can still redirect the whole branch.
 
 ## Upgrading a plug-in
 
@@ -153,7 +164,7 @@ fn dispose(text: Str) { Console.print("done with {text}") }
 | `transfer(holder, handle, to)` | Moves a handle, with its rights. Whoever has it can recall its copies. |
 | `close(holder, handle)` | Gives up one handle. Its copies keep working, and can still be recalled from above. |
 | `recall(holder, handle)` | Cancels the handle's descendants. The handle itself keeps working. |
-| `redirect(holder, handle, substitute)` | Makes the handle's descendants reach a new value. |
+| `redirect(holder, handle, substitute)` | Makes the handle's descendants reach a new value. They keep their rights, so to redact, narrow them first. |
 | `narrow(holder, handle, without)` | Takes some rights away from the handle's descendants. The handle itself keeps them. |
 | `remove_holder(holder)` | Closes all of a holder's handles, and forgets the holder. |
 | `replace_holder(holder, heir)` | The same, but first moves the handles that may be transferred to the heir, under its next numbers. `inherited` pairs each one's old name with its new one, and `closed` has the old names of the rest, both in the order that the holder got them. A holder can't be its own heir. |
@@ -265,6 +276,7 @@ never looks inside a value.
 
 - Against a slow model, with values that can't be copied: that the lists are oldest first, how each
   holder's numbers count up, and that the table never runs the cleanup of a value that it holds.
+- That the first example's `redact` holds, whatever calls the borrowers make before and after.
 - That marks use all 63 bits.
 - That closed handles don't pile up inside the table, and nor does the room that they took.
 - That a program which imports the package can be released with the grant above, and that the

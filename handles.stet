@@ -632,6 +632,9 @@ pub fn HandleTable.recall(edit self, holder: Holder<T>, handle: Handle<T>) -> Li
 // which includes the substitute if there was nothing to redirect. The handle needs the right to
 // redirect.
 //
+// The descendants keep their rights, so one that may edit or redirect can put back what it read
+// before. For a redaction, take those two rights away first, by `narrow`.
+//
 // The substitute is always a new value, and never one that another handle reaches. Otherwise a
 // holder could spread a borrowed value to handles that its giver can't recall.
 pub fn HandleTable.redirect(

@@ -1,6 +1,6 @@
 // A host lends a document to two plug-ins. One passes it to a helper and quits, so the host first
 // swaps that branch's document for a redacted one, and then recalls the branch.
-import handles { HandleTable, Holder }
+import handles { HandleTable, Holder, Rights }
 
 fn print_access(title: Str, documents: HandleTable<Text>, names: Map<Holder<Text>, Text>) {
   Console.print(title)
@@ -35,6 +35,9 @@ fn main() {
   print_access("The exporter passes its handle on.", documents, names)
 
   print_handed_back(documents.remove_holder(exporter))
+
+  // With either of these rights, the uploader could put back the text that it has read.
+  documents.narrow(host, loan.kept, without: Rights.of([:edit, :redirect]))
   print_handed_back(documents.redirect(host, loan.kept, "payroll (redacted)"))
   print_access("The exporter quits, and the host redirects its branch.", documents, names)
 

@@ -1,4 +1,4 @@
-import handles { HandleTable, Holder, Loan }
+import handles { HandleTable, Holder, Loan, Rights }
 
 fn main() {
   var documents = HandleTable<Text>.new()
@@ -24,7 +24,9 @@ fn main() {
   if documents.close(host, payroll) is some(text) { dispose(text) }  // done with payroll
 }
 
+// With either of these rights, a borrower could put back the text that it has read.
 fn redact(edit documents: HandleTable<Text>, host: Holder<Text>, loan: Loan<Text>) {
+  documents.narrow(host, loan.kept, without: Rights.of([:edit, :redirect]))
   for text in documents.redirect(host, loan.kept, "redacted") { dispose(text) }
 }
 

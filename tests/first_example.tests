@@ -1,6 +1,6 @@
 // Hosts copy the README's first example, so this tries its functions on plug-ins that misbehave.
 // test/importer.sh checks that first_example.stet is still the same as that example.
-import handles { Grant, Handle, Rejected, Right, Rights }
+import handles { Grant, Handle, Rejected, Right }
 import random
 
 // The host has inserted "draft", as its number 1.
