@@ -30,7 +30,7 @@ fn main() {
   Console.print(documents.read(helper, passed_on) else "canceled")  // canceled
 
   // The document comes back when its last handle goes.
-  if documents.close(host, loan.kept) is some(text) { dispose(text) }
+  end_loan(edit documents, host, loan)
   if documents.close(host, payroll) is some(text) { dispose(text) }  // done with payroll
 }
 
@@ -38,6 +38,10 @@ fn main() {
 fn redact(edit documents: HandleTable<Text>, host: Holder<Text>, loan: Loan<Text>) {
   documents.narrow(host, loan.kept, without: Rights.of([:edit, :redirect]))
   for text in documents.redirect(host, loan.kept, "redacted") { dispose(text) }
+}
+
+fn end_loan(edit documents: HandleTable<Text>, host: Holder<Text>, loan: Loan<Text>) {
+  if documents.close(host, loan.kept) is some(text) { dispose(text) }
 }
 
 fn dispose(text: Str) { Console.print("done with {text}") }

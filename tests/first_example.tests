@@ -29,6 +29,19 @@ test "a plug-in can't undo a redaction by redirecting or by editing" {
   expect documents.read(helper, passed_on) == "redacted"
 }
 
+test "a document comes back after its loan is ended, even if it was copied to the host" {
+  var documents = HandleTable<Text>.new()
+  Cast { host, plugin, helper, draft } = set_up(edit documents)
+  loan = documents.lend(host, draft, to: plugin, rights: :only(Rights.of([:copy])))
+  expect documents.copy(plugin, loan.given, to: host) == host.handle(3)
+  expect documents.remove_holder(plugin).is_empty()
+  expect [host, plugin, helper].map(holder => documents.handle_count(holder)) == [3, 0, 0]
+
+  end_loan(edit documents, host, loan)
+  expect documents.handles_of(host) == [draft] and Console.print never called
+  expect documents.close(host, draft) == "draft"
+}
+
 // Whatever can be done with a handle.
 type Move = share | lend | transfer | close | recall | redirect | narrow | overwrite | leave_to_heir
 
