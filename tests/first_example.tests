@@ -97,3 +97,18 @@ test "whatever the borrowers do, a redacted loan's copies all read the substitut
     misbehave(edit documents, cast, edit rng)
   }
 }
+
+test "whatever the borrowers do, an ended loan leaves no copy, and takes no other" (seed: u64) {
+  var documents = HandleTable<Text>.new(), rng = random.new(seed)
+  cast = set_up(edit documents)
+  bystander = documents.add_holder()
+  other_copy = documents.copy(cast.host, cast.draft, to: bystander)
+  loan = documents.lend(cast.host, cast.draft, to: cast.plugin, rights: draw_grant(edit rng))
+  for _ in 0..rng.below(30) { misbehave(edit documents, cast, edit rng) }
+  end_loan(edit documents, cast.host, loan)
+
+  expect documents.handles_of(cast.host) == [cast.draft]
+  expect documents.handle_count(cast.plugin) == 0 and documents.handle_count(cast.helper) == 0
+  expect documents.close(bystander, other_copy) is none
+  expect documents.close(cast.host, cast.draft) == "draft" and documents.value_ids().is_empty()
+}
