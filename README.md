@@ -23,14 +23,13 @@ fn main() {
   if documents.close(plugin, loan.given) is some(text) { dispose(text) }
   Console.print(documents.read(helper, passed_on) else "canceled")  // payroll
 
-  // The host can still redact that branch, or recall it.
+  // The host can still redact that branch, or end the loan.
   redact(edit documents, host, loan)
   Console.print(documents.read(helper, passed_on) else "canceled")  // redacted
-  for text in documents.recall(host, loan.kept) { dispose(text) }   // done with redacted
+  end_loan(edit documents, host, loan)                              // done with redacted
   Console.print(documents.read(helper, passed_on) else "canceled")  // canceled
 
   // The document comes back when its last handle goes.
-  end_loan(edit documents, host, loan)
   if documents.close(host, payroll) is some(text) { dispose(text) }  // done with payroll
 }
 
@@ -40,7 +39,9 @@ fn redact(edit documents: HandleTable<Text>, host: Holder<Text>, loan: Loan<Text
   for text in documents.redirect(host, loan.kept, "redacted") { dispose(text) }
 }
 
+// The recall comes first, since closing the kept handle leaves the loan's copies working.
 fn end_loan(edit documents: HandleTable<Text>, host: Holder<Text>, loan: Loan<Text>) {
+  for text in documents.recall(host, loan.kept) { dispose(text) }
   if documents.close(host, loan.kept) is some(text) { dispose(text) }
 }
 
@@ -107,6 +108,16 @@ earlier, and its helpers' handles would read that again.
 That protects the handles below the kept one. A borrower still knows what it has read, and whoever
 has a handle above the kept one, with `:redirect`, can still redirect the whole branch.
 
+## Ending a loan
+
+**Recall the kept handle, and then close it,** as `end_loan` does in the first example. The recall
+cancels the borrower's handle and every copy that came from it, whoever has them now.
+
+Closing alone cancels nothing. The borrower's handle and its copies go on working, and keep their
+value in the table. After that they can only be recalled from higher up, along with every other copy
+of that handle. Removing the borrower isn't enough either, since that leaves the copies that it gave
+to others, which may include the host.
+
 ## Upgrading a plug-in
 
 `replace_holder` removes a holder, and leaves its handles to an heir. They're still the same
@@ -115,7 +126,7 @@ copies that were made from them.
 
 **Only a handle that has the `:transfer` right is inherited.** Any other is closed, as by
 `remove_holder`, and the answer names it in `closed`. Its copies keep working, and the heir can't
-recall them. So give that right to a loan that should outlast an upgrade, or else recall the loan
+recall them. So give that right to a loan that should outlast an upgrade, or else end the loan
 and lend again.
 
 ```stet
@@ -164,7 +175,7 @@ fn dispose(text: Str) { Console.print("done with {text}") }
 | `get(holder, handle)` | Returns the value, to change in place, or none if the handle can't edit it. |
 | `rights_of(holder, handle)` | Returns the handle's rights, or none if it doesn't work for this holder. That differs from the empty set. |
 | `copy(holder, handle, to, rights)` | Gives `to` a new handle, which descends from this one. `rights` is `:only(set)`, or `:same` if it's left out. |
-| `lend(holder, handle, to, rights)` | The same, but the giver also keeps a handle that stands for just this branch, so that it can be recalled, redirected or narrowed by itself. Close that one when the loan is over. |
+| `lend(holder, handle, to, rights)` | The same, but the giver also keeps a handle that stands for just this branch, so that it can be recalled, redirected or narrowed by itself. To end the loan, recall that one and then close it. |
 | `transfer(holder, handle, to)` | Moves a handle, with its rights. Whoever has it can recall its copies. |
 | `close(holder, handle)` | Gives up one handle. Its copies keep working, and can still be recalled from above. |
 | `recall(holder, handle)` | Cancels the handle's descendants. The handle itself keeps working. |
@@ -280,7 +291,8 @@ never looks inside a value.
 
 - Against a slow model, with values that can't be copied: that the lists are oldest first, how each
   holder's numbers count up, and that the table never runs the cleanup of a value that it holds.
-- That the first example's `redact` holds, whatever calls the borrowers make before and after.
+- That the first example's `redact` holds, and its `end_loan` leaves no copy, when the borrowers
+  make random calls.
 - That marks use all 63 bits.
 - That closed handles don't pile up inside the table, and nor does the room that they took.
 - That a program which imports the package can be released with the grant above, and that the

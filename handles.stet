@@ -502,7 +502,8 @@ pub fn HandleTable.copy(
 
 // Like `copy`, but the giver also gets a handle that stands for just this branch. Recalling or
 // redirecting that one leaves the giver's other copies alone. It has the source's rights, whichever
-// the borrower gets. Close it when the loan is over.
+// the borrower gets. To end the loan, recall it and then close it. Closing alone leaves the
+// borrower's handle and its copies working.
 pub fn HandleTable.lend(
   edit self,
   holder: Holder<T>,

@@ -13,14 +13,13 @@ fn main() {
   if documents.close(plugin, loan.given) is some(text) { dispose(text) }
   Console.print(documents.read(helper, passed_on) else "canceled")  // payroll
 
-  // The host can still redact that branch, or recall it.
+  // The host can still redact that branch, or end the loan.
   redact(edit documents, host, loan)
   Console.print(documents.read(helper, passed_on) else "canceled")  // redacted
-  for text in documents.recall(host, loan.kept) { dispose(text) }   // done with redacted
+  end_loan(edit documents, host, loan)                              // done with redacted
   Console.print(documents.read(helper, passed_on) else "canceled")  // canceled
 
   // The document comes back when its last handle goes.
-  end_loan(edit documents, host, loan)
   if documents.close(host, payroll) is some(text) { dispose(text) }  // done with payroll
 }
 
@@ -30,7 +29,9 @@ fn redact(edit documents: HandleTable<Text>, host: Holder<Text>, loan: Loan<Text
   for text in documents.redirect(host, loan.kept, "redacted") { dispose(text) }
 }
 
+// The recall comes first, since closing the kept handle leaves the loan's copies working.
 fn end_loan(edit documents: HandleTable<Text>, host: Holder<Text>, loan: Loan<Text>) {
+  for text in documents.recall(host, loan.kept) { dispose(text) }
   if documents.close(host, loan.kept) is some(text) { dispose(text) }
 }
 
