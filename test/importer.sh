@@ -34,7 +34,7 @@ sed 's|^import handles |import local/handles |' "$package/tests/first_example.st
 
 # In the README's examples, a comment at the end of a line is what that line prints.
 expect_comments() {
-  sed -n 's|.*[^ ]  // ||p' "$1" > "$work/promised"
+  sed -n 's|.*[^ ]   *// ||p' "$1" > "$work/promised"
   test -s "$work/promised"
   "$2" > "$work/printed"
   diff -u "$work/promised" "$work/printed"
