@@ -212,9 +212,20 @@ catch the other.
 On average, a recall, a redirect or a narrowing takes time in proportion to its branch, and
 `remove_holder` to the holder's handles. So does `replace_holder`, apart from sorting them, however
 many descendants they have. A list is sorted each time it's asked for. The other calls take constant
-time, however deep the handle lies. With a million handles, each one takes about 370 bytes, or 400
-if it lacks a right, and about a microsecond to make and cancel. A table's memory is in proportion
-to the most handles and holders that it has had at once.
+time, however deep the handle lies. With a million handles, each one takes about a microsecond to
+make and cancel.
+
+A table's memory is in proportion to the most handles and holders that it has had at once. In
+ordinary use, with a million handles, each one takes about 370 bytes, or 400 if it lacks a right.
+But **size a quota by 1,900 bytes for each working handle,** which is the most that has been
+measured, rounded up. It isn't a proved limit, and it leaves out what the values themselves own.
+
+- A plug-in that may copy reaches about 1,000 bytes with a chain of closed handles that has a
+  working copy at each link, if each link and each copy has had eight more copies that were closed
+  again. The table has to remember the links, and keeps the room that those copies took.
+- It reaches about 1,700 if the working copies also lack a right and are each redirected to a value
+  of their own, the closed copies come in bursts of 30 to 40 that leave the most room behind, and
+  the table has just grown. Upgrading or redirecting all of those handles at once takes the rest.
 
 ## What's proved
 
@@ -295,6 +306,8 @@ never looks inside a value.
   make random calls.
 - That marks use all 63 bits.
 - That closed handles don't pile up inside the table, and nor does the room that they took.
+- That a million handles in the first of the costly shapes above stay within the larger figure
+  (test/memory.stet), and that 20,000 counts and copies at a quota of 100,000 take under a second.
 - That a program which imports the package can be released with the grant above, and that the
   examples print what their comments say (test/importer.sh).
 - That copying a table, forging a holder, editing what `read` returns or mixing up tables of
@@ -302,4 +315,5 @@ never looks inside a value.
 - That the claim about panics and the laws about whole runs leave out none of the table's methods
   (test/every_method.sh).
 
-The times and sizes above are measured by hand, with test/scale.stet.
+The times and the usual sizes above are measured by hand, with test/scale.stet. The larger sizes are
+measured by slow/memory.sh, which is run by hand too.

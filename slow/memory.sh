@@ -1,7 +1,7 @@
 #!/bin/sh
-# Measures the memory for each working handle in many shapes, each in a process of its own, and fails
-# if one takes more than README.md allows. Run it by hand from the package's folder, after any change
-# to what the table stores. It takes a few minutes, and 2 GB.
+# Measures the memory for each working handle in many shapes, each in a process of its own, and
+# fails if one takes more than README.md allows. Run it by hand from the package's folder, after any
+# change to what the table stores. It takes a few minutes, and 2 GB.
 set -eu
 
 work=$(mktemp -d)
@@ -14,8 +14,8 @@ measure() {
   "$work/memory" "$@" || status=1
 }
 
-# The table's maps have just doubled at 65,600 handles. The churns are chosen to leave a set with the
-# most room that `should_shrink`, in books/lean.stet, lets it keep.
+# The table's maps have just doubled at 65,600 handles. The churns are chosen to leave a set with
+# the most room that `should_shrink`, in books/lean.stet, lets it keep.
 for on_link in 0 8 42:8; do
   for on_spare in 0 7 8 31:6; do
     for spares in plain separate; do
