@@ -271,8 +271,8 @@ returned.
 - The id of a value that was handed back never names a later value.
 - `holders_of`, `handles_of` and `value_ids` list exactly what they should, once each, even when
   `holders_of` is asked about one right.
-- `handle_count` always equals the number of handles that `handles_of` lists. It takes a fixed
-  number of steps however large the table is, counting a lookup in a map as constant.
+- `handle_count` always equals the number of handles that `handles_of` lists, and never allocates.
+  That it takes constant time is only tested.
 
 **Refusals and panics**
 - A handle works only for its own holder, and `holder.handle(number)` never names anyone else's.

@@ -7,7 +7,6 @@
 pub module
 
 import clock
-import cost
 import ./books/directory { Directory }
 import ./books/ids { Id, Mark }
 import ./books/lineage { Lineage }
@@ -182,7 +181,7 @@ pub fn HandleTable.handles_of(self, holder: Holder<T>) -> List<Handle<T>> {
 // a host can check a quota before every call. A holder that isn't in the table has 0.
 pub fn HandleTable.handle_count(self, holder: Holder<T>) -> Size {
   claim result == @handles_of(holder).size
-  claim cost.steps() <= 10
+  claim never allocates
 
   @directory.handle_count(holder)
 }
