@@ -125,9 +125,9 @@ handles, so whoever could recall, redirect or narrow them still can, and the hei
 copies that were made from them.
 
 **Only a handle that has the `:transfer` right is inherited.** Any other is closed, as by
-`remove_holder`, and the answer names it in `closed`. Its copies keep working, and the heir can't
-recall them. So give that right to a loan that should outlast an upgrade, or else end the loan
-and lend again.
+`remove_holder`, and the answer names it in `closed`. Its copies keep working, and can only be
+recalled from higher up. So give that right to a loan that should outlast an upgrade, or else end
+the loan and lend again.
 
 ```stet
 import local/handles { HandleTable, Rights, Succession }
