@@ -1,6 +1,7 @@
 // Takes values that can't be copied through each call that hands values back. A Connection reports
 // when it's dropped, so these tests also see if the table drops one, or keeps one that it returned.
-import handles { Handle, HandleTable, Holder, Rejected, Rights }
+import handles { Handle, HandleTable, Holder, Rejected }
+import ./cast { only }
 
 port Wire {
   hang_up(number: Int)
@@ -24,7 +25,7 @@ data Chain {
   passed_on: Handle<Connection>,
 }
 
-fn set_up(edit pool: HandleTable<Connection>) -> Chain {
+fn set_up_chain(edit pool: HandleTable<Connection>) -> Chain {
   host = pool.add_holder()
   plugin = pool.add_holder()
   helper = pool.add_holder()
@@ -33,9 +34,24 @@ fn set_up(edit pool: HandleTable<Connection>) -> Chain {
   Chain { host, plugin, helper, first, given, passed_on: pool.copy(plugin, given, to: helper) }
 }
 
+test "a value that can't be copied comes back, even from an insert that's refused" {
+  var pool = HandleTable<Connection>.new(), elsewhere = HandleTable<Connection>.new()
+  stranger = elsewhere.add_holder()
+  _ = pool.insert(stranger, Connection { number: 1 }) catch rejected {
+    expect rejected.reason is :unknown_holder
+    expect rejected.value.number == 1 and hung_up().is_empty()
+  }
+
+  expect hung_up() == [1] and pool.value_ids().is_empty()
+
+  host = pool.add_holder()
+  handle = pool.insert(host, Connection { number: 2 })
+  expect pool.close(host, handle)?.number == 2
+}
+
 test "a recall hands back each substitute in its branch, as it was last edited" {
   var pool = HandleTable<Connection>.new()
-  Chain { host, plugin, helper, first, given, passed_on } = set_up(edit pool)
+  Chain { host, plugin, helper, first, given, passed_on } = set_up_chain(edit pool)
   expect pool.redirect(host, first, Connection { number: 2 }).is_empty()
   expect pool.redirect(plugin, given, Connection { number: 3 }).is_empty()
   if edit pool.get(helper, passed_on) is some(connection) { connection.sent.add("hello") }
@@ -50,7 +66,7 @@ test "a recall hands back each substitute in its branch, as it was last edited" 
 
 test "a redirect hands back the substitutes that it displaces" {
   var pool = HandleTable<Connection>.new()
-  Chain { host, plugin, helper, first, given, passed_on } = set_up(edit pool)
+  Chain { host, plugin, helper, first, given, passed_on } = set_up_chain(edit pool)
   expect pool.redirect(host, first, Connection { number: 2 }).is_empty()
   expect pool.redirect(plugin, given, Connection { number: 3 }).is_empty()
 
@@ -64,7 +80,7 @@ test "a redirect hands back the substitutes that it displaces" {
 
 test "a substitute that isn't needed, or is refused, comes back still open" {
   var pool = HandleTable<Connection>.new()
-  Chain { helper, first, passed_on, .. } = set_up(edit pool)
+  Chain { helper, first, passed_on, .. } = set_up_chain(edit pool)
   unused = pool.redirect(helper, passed_on, Connection { number: 2 })
   expect numbers_of(unused) == [2] and hung_up().is_empty()
 
@@ -77,7 +93,7 @@ test "a substitute that isn't needed, or is refused, comes back still open" {
 
 test "removing a holder hands back just what nobody else can reach" {
   var pool = HandleTable<Connection>.new()
-  Chain { host, plugin, helper, .. } = set_up(edit pool)
+  Chain { host, plugin, helper, .. } = set_up_chain(edit pool)
   _ = pool.lend(helper, pool.insert(helper, Connection { number: 2 }), to: helper)
   expect pool.remove_holder(host).is_empty() and pool.remove_holder(plugin).is_empty()
 
@@ -91,10 +107,10 @@ test "removing a holder hands back just what nobody else can reach" {
 
 test "a removal with an heir hands back, still open, just what the heir doesn't get" {
   var pool = HandleTable<Connection>.new()
-  Chain { host, plugin, helper, .. } = set_up(edit pool)
+  Chain { host, plugin, helper, .. } = set_up_chain(edit pool)
   _ = pool.insert(plugin, Connection { number: 2 })
   third = pool.insert(host, Connection { number: 3 })
-  _ = pool.copy(host, third, to: plugin, rights: :only(Rights.of([])))
+  _ = pool.copy(host, third, to: plugin, rights: only([]))
   expect pool.close(host, third) is none
 
   succession = pool.replace_holder(plugin, heir: helper)
@@ -107,7 +123,7 @@ test "a removal with an heir hands back, still open, just what the heir doesn't 
 
 test "dropping a table drops each value that's left in it, once" {
   var pool = HandleTable<Connection>.new()
-  Chain { plugin, given, .. } = set_up(edit pool)
+  Chain { plugin, given, .. } = set_up_chain(edit pool)
   expect pool.redirect(plugin, given, Connection { number: 2 }).is_empty() and hung_up().is_empty()
 
   _ = take pool

@@ -2,20 +2,11 @@
 // test/importer.sh checks that first_example.stet is still the same as that example.
 import handles { Grant, Handle, Rejected, Right }
 import random
-
-// The host has inserted "draft", as its number 1.
-data Cast { host: Holder<Text>, plugin: Holder<Text>, helper: Holder<Text>, draft: Handle<Text> }
-
-fn set_up(edit documents: HandleTable<Text>) -> Cast {
-  host = documents.add_holder()
-  plugin = documents.add_holder()
-  helper = documents.add_holder()
-  Cast { host, plugin, helper, draft: documents.insert(host, "draft") }
-}
+import ./cast { Cast, counts, only, set_up }
 
 test "a plug-in can't undo a redaction by redirecting or by editing" {
   var documents = HandleTable<Text>.new()
-  Cast { host, plugin, helper, draft } = set_up(edit documents)
+  Cast { host, plugin, helper, draft, .. } = set_up(edit documents)
   loan = documents.lend(host, draft, to: plugin)
   passed_on = documents.copy(plugin, loan.given, to: helper)
   redact(edit documents, host, loan)
@@ -31,11 +22,11 @@ test "a plug-in can't undo a redaction by redirecting or by editing" {
 
 test "a document comes back after its loan is ended, even if it was copied to the host" {
   var documents = HandleTable<Text>.new()
-  Cast { host, plugin, helper, draft } = set_up(edit documents)
-  loan = documents.lend(host, draft, to: plugin, rights: :only(Rights.of([:copy])))
+  Cast { host, plugin, helper, draft, .. } = set_up(edit documents)
+  loan = documents.lend(host, draft, to: plugin, rights: only([:copy]))
   expect documents.copy(plugin, loan.given, to: host) == host.handle(3)
   expect documents.remove_holder(plugin).is_empty()
-  expect [host, plugin, helper].map(holder => documents.handle_count(holder)) == [3, 0, 0]
+  expect counts(documents, [host, plugin, helper]) == [3, 0, 0]
 
   end_loan(edit documents, host, loan)
   expect documents.handles_of(host) == [draft] and Console.print never called
@@ -101,14 +92,13 @@ test "whatever the borrowers do, a redacted loan's copies all read the substitut
 test "whatever the borrowers do, an ended loan leaves no copy, and takes no other" (seed: u64) {
   var documents = HandleTable<Text>.new(), rng = random.new(seed)
   cast = set_up(edit documents)
-  bystander = documents.add_holder()
-  other_copy = documents.copy(cast.host, cast.draft, to: bystander)
+  other_copy = documents.copy(cast.host, cast.draft, to: cast.newcomer)
   loan = documents.lend(cast.host, cast.draft, to: cast.plugin, rights: draw_grant(edit rng))
   for _ in 0..rng.below(30) { misbehave(edit documents, cast, edit rng) }
   end_loan(edit documents, cast.host, loan)
 
   expect documents.handles_of(cast.host) == [cast.draft]
   expect documents.handle_count(cast.plugin) == 0 and documents.handle_count(cast.helper) == 0
-  expect documents.close(bystander, other_copy) is none
+  expect documents.close(cast.newcomer, other_copy) is none
   expect documents.close(cast.host, cast.draft) == "draft" and documents.value_ids().is_empty()
 }

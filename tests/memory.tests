@@ -1,7 +1,8 @@
 // A host bounds a plug-in's memory by a quota on its handles. That only works if the table's memory
 // depends on how many handles work at once, and not on how many there have been.
-import handles { Grant, Handle, HandleTable, Holder, Rights }
+import handles { Grant, Handle, HandleTable, Holder }
 import tasks
+import ./cast { only }
 
 const rounds = 250
 const burst = 2000
@@ -11,7 +12,7 @@ const burst = 2000
 const limits = tasks.Limits { memory: 4 << 20 }
 
 test "a plug-in can't fill memory by making copies and recalling them" {
-  rights: Grant = each(Grant.same, Grant.only(Rights.of([:copy])))
+  rights: Grant = each(Grant.same, only([:copy]))
   tasks.isolated(limits: limits, () => {
     var numbers = HandleTable<Int>.new()
     host = numbers.add_holder()

@@ -1,17 +1,6 @@
 // Gives, uses and takes away rights, as a user of the package would.
 import handles { Grant, Handle, HandleTable, Holder, Rejected, Right, Rights }
-
-// The host has inserted "draft", as its number 1.
-data Cast { host: Holder<Text>, plugin: Holder<Text>, helper: Holder<Text>, draft: Handle<Text> }
-
-fn set_up(edit documents: HandleTable<Text>) -> Cast {
-  host = documents.add_holder()
-  plugin = documents.add_holder()
-  helper = documents.add_holder()
-  Cast { host, plugin, helper, draft: documents.insert(host, "draft") }
-}
-
-fn only(list: [Right]) -> Grant { :only(Rights.of(list)) }
+import ./cast { Cast, only, set_up }
 
 // Returns whether the edit got access to the value.
 fn overwrite(
@@ -27,7 +16,7 @@ fn overwrite(
 
 test "a handle with no rights can only read, recall and close" {
   var documents = HandleTable<Text>.new()
-  Cast { host, plugin, helper, draft } = set_up(edit documents)
+  Cast { host, plugin, helper, draft, .. } = set_up(edit documents)
   given = documents.copy(host, draft, to: plugin, rights: only([]))
   expect documents.read(plugin, given) == "draft"
   expect documents.rights_of(plugin, given) == Rights.of([])
@@ -52,7 +41,7 @@ test "a handle with no rights can only read, recall and close" {
 
 test "a copy or a loan can't give more than its source has" {
   var documents = HandleTable<Text>.new()
-  Cast { host, plugin, helper, draft } = set_up(edit documents)
+  Cast { host, plugin, helper, draft, .. } = set_up(edit documents)
   loan = documents.lend(host, draft, to: plugin, rights: only([:copy]))
   expect loan.kept == host.handle(2) and documents.rights_of(host, loan.kept) == Rights.all()
 
@@ -70,7 +59,7 @@ test "a copy or a loan can't give more than its source has" {
 
 test "a handle that isn't held is refused first, then a missing right, then the recipient" {
   var documents = HandleTable<Text>.new()
-  Cast { host, plugin, helper, draft } = set_up(edit documents)
+  Cast { host, plugin, helper, draft, .. } = set_up(edit documents)
   given = documents.copy(host, draft, to: plugin, rights: only([]))
   _ = documents.remove_holder(helper)
   expect documents.copy(plugin, given, to: helper) fails :missing_right
@@ -93,7 +82,7 @@ test "only the rights of the handle that's presented count" {
 
 test "narrowing reaches past a close and a transfer, and no further than its branch" {
   var documents = HandleTable<Text>.new()
-  Cast { host, plugin, helper, draft } = set_up(edit documents)
+  Cast { host, plugin, helper, draft, .. } = set_up(edit documents)
   loan = documents.lend(host, draft, to: plugin)
   sibling = documents.copy(host, draft, to: helper)
   passed_on = documents.copy(plugin, loan.given, to: helper)
@@ -118,7 +107,7 @@ test "narrowing reaches past a close and a transfer, and no further than its bra
 
 test "a redirected handle keeps its rights, and can be narrowed" {
   var documents = HandleTable<Text>.new()
-  Cast { host, plugin, helper, draft } = set_up(edit documents)
+  Cast { host, plugin, helper, draft, .. } = set_up(edit documents)
   loan = documents.lend(host, draft, to: plugin, rights: only([:edit, :copy]))
   passed_on = documents.copy(plugin, loan.given, to: helper, rights: only([]))
   expect documents.redirect(host, loan.kept, "redacted").is_empty()
@@ -137,7 +126,7 @@ test "a redirected handle keeps its rights, and can be narrowed" {
 
 test "a handle that can only be transferred has one holder at a time, until it's narrowed" {
   var documents = HandleTable<Text>.new()
-  Cast { host, plugin, helper, draft } = set_up(edit documents)
+  Cast { host, plugin, helper, draft, .. } = set_up(edit documents)
   given = documents.copy(host, draft, to: plugin, rights: only([:transfer]))
   moved = documents.transfer(plugin, given, to: helper)
   expect moved == helper.handle(1) and documents.rights_of(helper, moved) == Rights.of([:transfer])
@@ -154,7 +143,7 @@ test "a handle that can only be transferred has one holder at a time, until it's
 
 test "a handle can narrow its copies, whatever rights it has left itself" {
   var documents = HandleTable<Text>.new()
-  Cast { host, plugin, helper, draft } = set_up(edit documents)
+  Cast { host, plugin, helper, draft, .. } = set_up(edit documents)
   given = documents.copy(host, draft, to: plugin)
   passed_on = documents.copy(plugin, given, to: helper)
   documents.narrow(host, draft, without: Rights.of([:copy, :transfer, :redirect]))
