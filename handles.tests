@@ -121,6 +121,20 @@ test "a holder's count follows each call, and includes kept handles and those wi
   expect counts(documents, everyone) == [0, 0, 0, 0]
 }
 
+test "two values that are alike are listed, recalled and handed back separately" {
+  var documents = HandleTable<Text>.new()
+  Cast { host, plugin, helper, newcomer, draft } = set_up(edit documents)
+  twin = documents.insert(plugin, "draft")
+  expect twin.number == 1 and documents.copy(plugin, twin, to: host) == host.handle(2)
+  reached_by = documents.value_ids().map(value_id => documents.holders_of(value_id))
+  expect reached_by == [[host], [host, plugin]]
+
+  expect documents.recall(host, draft).is_empty()
+  expect counts(documents, [host, plugin, helper, newcomer]) == [2, 1, 0, 0]
+  expect documents.close(plugin, twin) is none
+  expect documents.remove_holder(host) == ["draft", "draft"] and documents.value_ids().is_empty()
+}
+
 test "a value that has been handed back isn't listed" {
   var documents = HandleTable<Text>.new()
   Cast { host, draft, .. } = set_up(edit documents)
@@ -218,6 +232,44 @@ test "one loan can be recalled without the others, even after its borrower has c
 
   _ = documents.recall(host, draft)
   expect documents.handles_of(host) == [draft] and not documents.has(newcomer, second_loan.given)
+}
+
+test "a loan whose kept handle was closed can only be recalled from higher up" {
+  var documents = HandleTable<Text>.new()
+  Cast { host, plugin, helper, newcomer, draft } = set_up(edit documents)
+  loan = documents.lend(host, draft, to: plugin)
+  passed_on = documents.copy(plugin, loan.given, to: helper)
+  _ = documents.copy(host, draft, to: newcomer)
+  expect [loan.kept, loan.given, passed_on].map(handle => handle.number) == [2, 1, 1]
+
+  expect documents.close(host, loan.kept) is none
+  expect documents.read(plugin, loan.given) == "draft"
+  expect documents.read(helper, passed_on) == "draft"
+  expect documents.recall(host, loan.kept) fails :not_held
+  expect documents.recall(host, draft).is_empty()
+  expect counts(documents, [host, plugin, helper, newcomer]) == [1, 0, 0, 0]
+}
+
+test "whoever is transferred a kept handle can narrow and recall its loan" {
+  var documents = HandleTable<Text>.new()
+  Cast { host, plugin, helper, newcomer, draft } = set_up(edit documents)
+  loan = documents.lend(host, draft, to: plugin)
+  copied_back = documents.copy(plugin, loan.given, to: host)
+  kept = documents.transfer(host, loan.kept, to: helper)
+  expect [loan.kept, loan.given, copied_back, kept].map(handle => handle.number) == [2, 1, 3, 1]
+  expect documents.recall(host, loan.kept) fails :not_held
+
+  documents.narrow(helper, kept, without: Rights.of([:edit]))
+  left = Rights.of([:copy, :transfer, :redirect])
+  expect documents.rights_of(plugin, loan.given) == left
+  expect documents.rights_of(host, copied_back) == left
+  expect documents.rights_of(helper, kept) == Rights.all()
+
+  everyone = [host, plugin, helper, newcomer]
+  _ = documents.recall(helper, kept)
+  expect counts(documents, everyone) == [1, 0, 1, 0]
+  _ = documents.recall(host, draft)
+  expect counts(documents, everyone) == [1, 0, 0, 0]
 }
 
 test "a redirected branch reaches the substitute, which comes back when it's recalled" {

@@ -180,3 +180,38 @@ test "an upgrade names each handle as inherited or as closed, in the order that 
   expect upgrade.closed == [3, 4, 6].map(number => plugin.handle(number))
   expect counts(documents, everyone) == [2, 0, 0, 2]
 }
+
+test "a loan that one upgrade passed on can be narrowed, and is then closed by the next" {
+  var documents = HandleTable<Text>.new()
+  Cast { host, plugin, helper, newcomer, draft } = set_up(edit documents)
+  loan = documents.lend(host, draft, to: plugin)
+  expect documents.insert(plugin, "notes") == plugin.handle(2)
+  expect documents.insert(helper, "cache") == helper.handle(1)
+
+  first = documents.replace_holder(plugin, heir: helper)
+  expect pairs(first) == [(1, 2), (2, 3)]
+  expect first.closed.is_empty() and first.handed_back.is_empty()
+
+  documents.narrow(host, loan.kept, without: Rights.of([:transfer]))
+  second = documents.replace_holder(helper, heir: newcomer)
+  expect pairs(second) == [(1, 1), (3, 2)]
+  expect second.closed == [helper.handle(2)] and second.handed_back.is_empty()
+  expect documents.read(newcomer, newcomer.handle(1)) == "cache"
+  expect documents.read(newcomer, newcomer.handle(2)) == "notes"
+  expect counts(documents, [host, plugin, helper, newcomer]) == [2, 0, 0, 2]
+}
+
+test "an heir doesn't get a handle that can't be transferred, even a copy of its own" {
+  var documents = HandleTable<Text>.new()
+  Cast { host, plugin, helper, draft, .. } = set_up(edit documents)
+  tied = documents.copy(host, draft, to: plugin, rights: only([:copy]))
+  passed_on = documents.copy(plugin, tied, to: helper)
+
+  upgrade = documents.replace_holder(plugin, heir: host)
+  expect upgrade.inherited.is_empty() and upgrade.handed_back.is_empty()
+  expect upgrade.closed == [plugin.handle(1)]
+  expect documents.read(helper, passed_on) == "draft"
+  _ = documents.recall(host, draft)
+  expect documents.read(helper, passed_on) is none
+  expect documents.insert(host, "memo") == host.handle(2)
+}

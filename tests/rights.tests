@@ -124,6 +124,23 @@ test "a redirected handle keeps its rights, and can be narrowed" {
   expect documents.recall(host, loan.kept) == ["notes"]
 }
 
+test "a redirect from higher up overrides a redaction, and gives back no rights" {
+  var documents = HandleTable<Text>.new()
+  Cast { host, plugin, helper, draft, .. } = set_up(edit documents)
+  loan = documents.lend(host, draft, to: plugin)
+  onward = documents.lend(plugin, loan.given, to: helper)
+  expect loan.kept == host.handle(2) and onward.kept == plugin.handle(2)
+  documents.narrow(plugin, onward.kept, without: Rights.of([:edit, :redirect]))
+  expect documents.redirect(plugin, onward.kept, "redacted").is_empty()
+
+  expect documents.redirect(host, loan.kept, "summary") == ["redacted"]
+  expect documents.read(plugin, loan.given) == "summary"
+  expect documents.read(plugin, onward.kept) == "summary"
+  expect documents.read(helper, onward.given) == "summary"
+  expect documents.read(host, loan.kept) == "draft"
+  expect documents.rights_of(helper, onward.given) == Rights.of([:copy, :transfer])
+}
+
 test "a handle that can only be transferred has one holder at a time, until it's narrowed" {
   var documents = HandleTable<Text>.new()
   Cast { host, plugin, helper, draft, .. } = set_up(edit documents)
