@@ -149,7 +149,7 @@ fn main() {
   new_plugin = documents.add_holder()
   Succession { inherited, closed, handed_back } =
     documents.replace_holder(old_plugin, heir: new_plugin)
-  for entry in inherited { Console.print("{entry.was.number} is {entry.now.number}") }  // 2 is 1
+  for pair in inherited { Console.print("{pair.was.number} is {pair.now.number}") }  // 2 is 1
   for handle in closed { Console.print("{handle.number} was closed") }  // 1 was closed
   for text in handed_back { dispose(text) }  // done with payroll
 

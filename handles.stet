@@ -50,8 +50,8 @@ Rejected<T: Owned> is Shown {
 // which is an ordinary handle whose descendants are `given` and the copies made from that.
 pub data Loan<T> { kept: Handle<T>, given: Handle<T> }
 
-// A handle that passed to an heir. The departing holder knew it as `was`, which no longer works,
-// and the heir knows it as `now`.
+// The pair of names for a handle that passed to an heir. The departing holder knew it as `was`,
+// which no longer works, and the heir knows it as `now`.
 pub data Inherited<T> { was: Handle<T>, now: Handle<T> }
 
 // What became of a departing holder's handles: those that its heir got, those that were closed
@@ -306,7 +306,7 @@ pub fn HandleTable.replace_holder(edit self, holder: Holder<T>, heir: Holder<T>)
   claim if succeeds {
     every handle: Handle<T> {
       ((old self).has(holder, handle) and (old self).allows(handle, :transfer))
-        == any entry in result.inherited { entry.was == handle }
+        == any pair in result.inherited { pair.was == handle }
     }
   }
 
@@ -322,7 +322,7 @@ pub fn HandleTable.replace_holder(edit self, holder: Holder<T>, heir: Holder<T>)
     every handle: Handle<T> {
       result.closed.has(handle)
         == ((old self).has(holder, handle)
-          and every entry in result.inherited { entry.was != handle })
+          and every pair in result.inherited { pair.was != handle })
     }
   }
 
@@ -332,15 +332,15 @@ pub fn HandleTable.replace_holder(edit self, holder: Holder<T>, heir: Holder<T>)
 
   // The inherited handles get the heir's next numbers, and are the only ones that are new.
   claim if succeeds {
-    every at, entry in result.inherited {
-      entry.now.owner() == heir and entry.now.number == last + at + 1
+    every at, pair in result.inherited {
+      pair.now.owner() == heir and pair.now.number == last + at + 1
     }
   }
 
   claim if succeeds {
     every handle: Handle<T> {
       (@works(handle) and not (old self).works(handle))
-        == any entry in result.inherited { entry.now == handle }
+        == any pair in result.inherited { pair.now == handle }
     }
   }
 
@@ -354,27 +354,27 @@ pub fn HandleTable.replace_holder(edit self, holder: Holder<T>, heir: Holder<T>)
 
   // Each has the value, the rights, the ancestors and the descendants that it had.
   claim if succeeds {
-    every entry in result.inherited {
-      @reaches(entry.now) == (old self).reaches(entry.was)
-        and @rights(entry.now) == (old self).rights(entry.was)
+    every pair in result.inherited {
+      @reaches(pair.now) == (old self).reaches(pair.was)
+        and @rights(pair.now) == (old self).rights(pair.was)
     }
   }
 
   claim if succeeds {
-    every entry in result.inherited {
+    every pair in result.inherited {
       every other: Handle<T> {
         if (old self).works(other) and @works(other) {
-          @descends(entry.now, other) == (old self).descends(entry.was, other)
-            and @descends(other, entry.now) == (old self).descends(other, entry.was)
+          @descends(pair.now, other) == (old self).descends(pair.was, other)
+            and @descends(other, pair.now) == (old self).descends(other, pair.was)
         }
       }
     }
   }
 
   claim if succeeds {
-    every entry in result.inherited {
-      every other in result.inherited {
-        @descends(entry.now, other.now) == (old self).descends(entry.was, other.was)
+    every pair in result.inherited {
+      every other_pair in result.inherited {
+        @descends(pair.now, other_pair.now) == (old self).descends(pair.was, other_pair.was)
       }
     }
   }
@@ -414,13 +414,13 @@ pub fn HandleTable.replace_holder(edit self, holder: Holder<T>, heir: Holder<T>)
 
   // The claims hold of the handles that have moved, and closing the rest makes no difference to
   // them.
-  prove every entry in inherited {
-    @has(heir, entry.now) and @directory.id_of(entry.now) == (old @directory).id_of(entry.was)
+  prove every pair in inherited {
+    @has(heir, pair.now) and @directory.id_of(pair.now) == (old @directory).id_of(pair.was)
   }
 
-  prove every entry in inherited {
-    every other in inherited {
-      @descends(entry.now, other.now) == (old self).descends(entry.was, other.was)
+  prove every pair in inherited {
+    every other_pair in inherited {
+      @descends(pair.now, other_pair.now) == (old self).descends(pair.was, other_pair.was)
     }
   }
 

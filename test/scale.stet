@@ -84,8 +84,8 @@ fn inherited_chain(edit scene: Scene) {
   heir = scene.numbers.add_holder()
   Succession { inherited, closed, handed_back } = scene.numbers.replace_holder(scene.plugin, heir)
   confirm(inherited.size == count and closed.is_empty() and handed_back.is_empty())
-  for at, handle in inherited {
-    confirm(handle.was == scene.plugin.handle(at + 1) and handle.now == heir.handle(at + 1))
+  for at, pair in inherited {
+    confirm(pair.was == scene.plugin.handle(at + 1) and pair.now == heir.handle(at + 1))
   }
 
   _ = scene.numbers.recall(scene.host, scene.root)

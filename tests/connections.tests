@@ -114,7 +114,7 @@ test "a removal with an heir hands back, still open, just what the heir doesn't 
   expect pool.close(host, third) is none
 
   succession = pool.replace_holder(plugin, heir: helper)
-  expect succession.inherited.map(handle => pool.read(helper, handle.now)?.number else 0) == [1, 2]
+  expect succession.inherited.map(pair => pool.read(helper, pair.now)?.number else 0) == [1, 2]
   expect numbers_of(succession.handed_back) == [3] and hung_up().is_empty()
 
   _ = take succession

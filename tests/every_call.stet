@@ -39,7 +39,7 @@ fn main() {
   _ = connections.insert(plugin, Connection { name: "queue" })
   _ = connections.copy(host, first, to: plugin, rights: :only(Rights.of([])))
   Succession { inherited, closed, handed_back } = connections.replace_holder(plugin, heir)
-  for handle in inherited { Console.print("{handle.was} is now {handle.now}") }
+  for pair in inherited { Console.print("{pair.was} is now {pair.now}") }
   for handle in closed { Console.print("{handle} was closed") }
   hang_up(handed_back)
   hang_up(connections.remove_holder(heir))

@@ -34,7 +34,7 @@ test "a document comes back after its loan is ended, even if it was copied to th
 }
 
 // Whatever can be done with a handle.
-type Move = share | lend | transfer | close | recall | redirect | narrow | overwrite | leave_to_heir
+type Move = copy | lend | transfer | close | recall | redirect | narrow | overwrite | replace_holder
 
 fn draw_rights(edit rng: random.Rng) -> Rights {
   Rights.of(Right.all.filter(_ => rng.below(4) > 0))
@@ -53,10 +53,10 @@ fn misbehave(edit documents: HandleTable<Text>, cast: Cast, edit rng: random.Rng
   handle = rng.choice(documents.handles_of(caller)) else return
 
   // Copies are the commonest, so that the branch grows.
-  moves = Move.all[..] + [:share, :lend, :share, :lend]
+  moves = Move.all[..] + [:copy, :lend, :copy, :lend]
   {
     match moves[rng.below(moves.size)] {
-      :share => _ = documents.copy(caller, handle, to, draw_grant(edit rng))
+      :copy => _ = documents.copy(caller, handle, to, draw_grant(edit rng))
       :lend => _ = documents.lend(caller, handle, to, draw_grant(edit rng))
       :transfer => _ = documents.transfer(caller, handle, to)
       :close => _ = documents.close(caller, handle)
@@ -65,7 +65,7 @@ fn misbehave(edit documents: HandleTable<Text>, cast: Cast, edit rng: random.Rng
       :narrow =>
         documents.narrow(caller, handle, without: Rights.all().without(draw_rights(edit rng)))
       :overwrite => if edit documents.get(caller, handle) is some(text) { text = "draft" }
-      :leave_to_heir => _ = documents.replace_holder(caller, heir: to)
+      :replace_holder => _ = documents.replace_holder(caller, heir: to)
     }
   } catch _ {}
 }

@@ -3,7 +3,7 @@ import handles { Handle, HandleTable, Holder, Inherited, Rights, Succession }
 import ./cast { Cast, counts, only, set_up }
 
 fn pairs(succession: Succession<Text>) -> List<(Int, Int)> {
-  succession.inherited.map(handle => (handle.was.number, handle.now.number))
+  succession.inherited.map(pair => (pair.was.number, pair.now.number))
 }
 
 fn readable(documents: HandleTable<Text>, holder: Holder<Text>) -> List<Text> {

@@ -28,7 +28,7 @@ test "a plug-in can't fill memory by making copies and recalling them" {
   })
 }
 
-type Making = share | lend | insert
+type Making = copy | lend | insert
 type Ending = close | transfer | recall | redirect | remove_holder
 
 // Gives a holder a burst of handles, in one of the ways that handles are made.
@@ -40,7 +40,7 @@ fn make_burst(
   making: Making,
 ) -> List<Handle<Int>> {
   List.filled_by(burst, _ => match making {
-    :share => numbers.copy(host, source, to)
+    :copy => numbers.copy(host, source, to)
     :lend => {
       loan = numbers.lend(host, source, to)
       _ = numbers.close(host, loan.kept)
@@ -93,7 +93,7 @@ test "the room that inherited handles took is given back" {
       plugin = numbers.add_holder()
       heir = numbers.add_holder()
       _ = numbers.insert(plugin, round)
-      _ = make_burst(edit numbers, host, source, plugin, :share)
+      _ = make_burst(edit numbers, host, source, plugin, :copy)
       expect numbers.replace_holder(plugin, heir).inherited.size == burst + 1
       _ = numbers.recall(host, source)
       expect numbers.handles_of(heir).size == 1

@@ -53,7 +53,7 @@ type Action =
   | remove_holder
   | replace_holder
   | insert
-  | share
+  | copy
   | lend
   | transfer
   | close
@@ -67,7 +67,7 @@ data Step { action: Action, caller: Who, owner: Who, number: Int, to: Who, named
 
 fn Step.rights_needed(self) -> List<Right> {
   match @action {
-    :share | :lend => [Right.copy] + (@named else [])
+    :copy | :lend => [Right.copy] + (@named else [])
     :transfer => [:transfer]
     :redirect => [:redirect]
     :add_holder | :remove_holder | :replace_holder | :insert | :close | :recall | :narrow => []
@@ -102,7 +102,7 @@ fn Model.refusal(self, step: Step) -> Refusal? {
     }
     _ if not is_held => :not_held
     _ if not is_allowed => :missing_right
-    :share | :lend | :transfer => if @members[step.to].is_present { none } else { :unknown_holder }
+    :copy | :lend | :transfer => if @members[step.to].is_present { none } else { :unknown_holder }
     :close | :recall | :redirect | :narrow => none
   }
 }
@@ -135,7 +135,7 @@ fn Model.change(edit self, step: Step, new_value: Int) -> List<Size> {
       return inherited
     }
     (:insert, _) => return [@add(step.caller, new_value, none, Right.all)]
-    (:share, some(at)) => {
+    (:copy, some(at)) => {
       Record { value, rights, .. } = copy @records[at]
       return [@add(step.to, value, at, step.named else rights)]
     }
@@ -224,13 +224,13 @@ fn Real.call(edit self, step: Step, new_value: Int) -> Outcome {
       Succession { inherited, closed, handed_back } = @tickets.replace_holder(caller, heir: to)
       Outcome {
         ..returned(handed_back),
-        made: inherited.map(passed => @name(passed.now)),
-        were: inherited.map(passed => @name(passed.was)),
+        made: inherited.map(pair => @name(pair.now)),
+        were: inherited.map(pair => @name(pair.was)),
         closed: closed.map(gone => @name(gone)),
       }
     }
     :insert => @made([@tickets.insert(caller, Ticket { number: new_value })])
-    :share => @made([@tickets.copy(caller, handle, to, grant)])
+    :copy => @made([@tickets.copy(caller, handle, to, grant)])
     :lend => {
       Loan { kept, given } = @tickets.lend(caller, handle, to, grant)
       @made([kept, given])
@@ -301,7 +301,7 @@ fn expect_same_state(real: Real, model: Model) {
 // Copies are the commonest, so that the branches grow deep before something cuts them down. Only a
 // run that names heirs replaces holders.
 table Action.weight(self) -> Size {
-  :share                        => 12
+  :copy                         => 12
   :close                        => 6
   :lend or :transfer            => 3
   :narrow                       => 3
