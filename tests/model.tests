@@ -8,6 +8,9 @@ import random
 // A holder's position in the order that they were added.
 type Who = Size
 
+// A handle as a caller knows it: its holder, and that holder's number for it.
+type Name = (Who, Int)
+
 data Record {
   holder: Who,
   number: Int,
@@ -16,6 +19,8 @@ data Record {
   rights: List<Right>,
   works: Bool = true,
 }
+
+fn Record.name(self) -> Name { (@holder, @number) }
 
 data Member { last_number: Int = 0, is_present: Bool = true }
 data Model { records: List<Record> = [], members: List<Member> = [], unreturned: List<Int> = [] }
@@ -41,6 +46,11 @@ fn Model.add(edit self, holder: Who, value: Int, source: Size?, rights: [Right])
   @records.size - 1
 }
 
+fn Model.move(edit self, record: Size, to: Who) {
+  number = @next_number(to)
+  @records[record] = Record { ..@records[record], holder: to, number }
+}
+
 // Takes out the values that no working handle reaches.
 fn Model.hand_back(edit self) -> List<Int> {
   unreached = @unreturned.filter(value => not @records.any(r => r.works and r.value == value))
@@ -48,18 +58,33 @@ fn Model.hand_back(edit self) -> List<Int> {
   unreached
 }
 
-type Action =
-  | add_holder
-  | remove_holder
-  | replace_holder
-  | insert
-  | copy
-  | lend
-  | transfer
-  | close
-  | recall
-  | redirect
-  | narrow
+// The kinds of run. A basic one never names a right, and only the last kind has heirs.
+type Run = basic | with_rights | with_heirs
+
+// How often each kind of run draws each action. Copies are the commonest, so that the branches grow
+// deep before something cuts them down. A holder is added as often as one is removed or replaced,
+// or a run would soon have nobody left.
+table Action     | basic: Size | with_rights: Size | with_heirs: Size {
+  add_holder     | 1           | 1                 | 3
+  remove_holder  | 1           | 1                 | 1
+  replace_holder | 0           | 0                 | 2
+  insert         | 2           | 2                 | 2
+  copy           | 12          | 12                | 12
+  lend           | 3           | 3                 | 3
+  transfer       | 3           | 3                 | 3
+  close          | 6           | 6                 | 6
+  recall         | 2           | 2                 | 2
+  redirect       | 2           | 2                 | 2
+  narrow         | 0           | 3                 | 3
+}
+
+fn Action.weight(self, run: Run) -> Size {
+  match run {
+    :basic => @basic
+    :with_rights => @with_rights
+    :with_heirs => @with_heirs
+  }
+}
 
 // `caller` presents the handle that `owner` knows by `number`. `to` is the recipient or the heir.
 // `named` is the rights to give, or to take away.
@@ -74,13 +99,13 @@ fn Step.rights_needed(self) -> List<Right> {
   }
 }
 
-// What a call did: why it was refused, the handles that it made, what those were known as before if
-// they were inherited, those that were closed instead, and the values that it handed back.
+// What a call did: why it was refused, the handles that it made, the old and new names of those
+// that were inherited, those that were closed instead, and the values that it handed back.
 data Outcome {
   refusal: Refusal? = none,
-  made: List<(Int, Int)> = [],
-  were: List<(Int, Int)> = [],
-  closed: List<(Int, Int)> = [],
+  made: List<Name> = [],
+  inherited: List<(Name, Name)> = [],
+  closed: List<Name> = [],
   handed_back: List<Int> = [],
 }
 
@@ -107,8 +132,31 @@ fn Model.refusal(self, step: Step) -> Refusal? {
   }
 }
 
-// Takes a step that isn't refused, and returns the records that got new numbers.
-fn Model.change(edit self, step: Step, new_value: Int) -> List<Size> {
+fn Model.made(self, records: [Size]) -> Outcome {
+  Outcome { made: records.map(at => @records[at].name()) }
+}
+
+// A holder's numbers count up, so this goes through its handles in the order that it got them.
+fn Model.replace_holder(edit self, holder: Who, heir: Who) -> Outcome {
+  @members[holder].is_present = false
+  var outcome = Outcome {}
+  for number in 1..=@members[holder].last_number {
+    at = @find(holder, number) else continue
+    was = @records[at].name()
+    if @records[at].rights.has(:transfer) {
+      @move(at, to: heir)
+      outcome.inherited.push((was, @records[at].name()))
+    } else {
+      @records[at].works = false
+      outcome.closed.push(was)
+    }
+  }
+
+  outcome
+}
+
+// Takes a step that isn't refused, and returns what became of the handles.
+fn Model.change(edit self, step: Step, new_value: Int) -> Outcome {
   held = @find(step.caller, step.number)
   match (step.action, held) {
     (:add_holder, _) => @members.push(Member {})
@@ -118,36 +166,20 @@ fn Model.change(edit self, step: Step, new_value: Int) -> List<Size> {
         if record.holder == step.caller { record.works = false }
       }
     }
-    (:replace_holder, _) => {
-      @members[step.caller].is_present = false
-      var inherited = List<Size>()
-      for old_number in 1..=@members[step.caller].last_number {
-        at = @find(step.caller, old_number) else continue
-        if @records[at].rights.has(:transfer) {
-          number = @next_number(step.to)
-          @records[at] = Record { ..@records[at], holder: step.to, number }
-          inherited.push(at)
-        } else {
-          @records[at].works = false
-        }
-      }
-
-      return inherited
-    }
-    (:insert, _) => return [@add(step.caller, new_value, none, Right.all)]
+    (:replace_holder, _) => return @replace_holder(step.caller, heir: step.to)
+    (:insert, _) => return @made([@add(step.caller, new_value, none, Right.all)])
     (:copy, some(at)) => {
       Record { value, rights, .. } = copy @records[at]
-      return [@add(step.to, value, at, step.named else rights)]
+      return @made([@add(step.to, value, at, step.named else rights)])
     }
     (:lend, some(at)) => {
       Record { value, rights, .. } = copy @records[at]
       kept = @add(step.caller, value, at, rights)
-      return [kept, @add(step.to, value, kept, step.named else rights)]
+      return @made([kept, @add(step.to, value, kept, step.named else rights)])
     }
     (:transfer, some(at)) => {
-      number = @next_number(step.to)
-      @records[at] = Record { ..@records[at], holder: step.to, number }
-      return [at]
+      @move(at, step.to)
+      return @made([at])
     }
     (:close, some(at)) => @records[at].works = false
     (:recall, some(at)) => for other in 0..@records.size {
@@ -164,27 +196,14 @@ fn Model.change(edit self, step: Step, new_value: Int) -> List<Size> {
     (_, none) => panic("a step without a handle is refused")
   }
 
-  []
-}
-
-fn Model.names(self) -> List<(Int, Int)> { @records.map(record => (record.holder, record.number)) }
-
-// A holder's numbers count up, so these are in the order that it got them.
-fn Model.working_names(self, holder: Who) -> List<(Int, Int)> {
-  @records.filter(r => r.works and r.holder == holder).map(r => (Int(holder), r.number)).sorted()
+  Outcome {}
 }
 
 fn Model.run(edit self, step: Step, new_value: Int) -> Outcome {
   if step.action is :insert | :redirect { @unreturned.push(new_value) }
   refusal = @refusal(step)
-  names_before = @names()
-  held_before = @working_names(step.caller)
-  changed = if refusal is none { @change(step, new_value) } else { [] }
-  names = @names()
-  is_upgrade = step.action is :replace_holder and refusal is none
-  were = if is_upgrade { changed.map(at => names_before[at]) } else { [] }
-  closed = if is_upgrade { held_before.filter(name => not were.has(name)) } else { [] }
-  Outcome { refusal, made: changed.map(at => names[at]), were, closed, handed_back: @hand_back() }
+  outcome = if refusal is none { @change(step, new_value) } else { Outcome { refusal } }
+  Outcome { ..outcome, handed_back: @hand_back() }
 }
 
 port Shredder {
@@ -196,7 +215,7 @@ unique type Ticket { number: Int } cleanup Shredder.shred(number)
 
 data Real { tickets: HandleTable<Ticket>, holders: List<Holder<Ticket>> = [] }
 
-fn Real.name(self, handle: Handle<Ticket>) -> (Int, Int) {
+fn Real.name(self, handle: Handle<Ticket>) -> Name {
   who = @holders.find_where(holder => holder.handle(handle.number) == handle)
   (who else panic("a handle belongs to a holder"), handle.number)
 }
@@ -224,8 +243,7 @@ fn Real.call(edit self, step: Step, new_value: Int) -> Outcome {
       Succession { inherited, closed, handed_back } = @tickets.replace_holder(caller, heir: to)
       Outcome {
         ..returned(handed_back),
-        made: inherited.map(pair => @name(pair.now)),
-        were: inherited.map(pair => @name(pair.was)),
+        inherited: inherited.map(pair => (@name(pair.was), @name(pair.now))),
         closed: closed.map(gone => @name(gone)),
       }
     }
@@ -298,19 +316,6 @@ fn expect_same_state(real: Real, model: Model) {
   }
 }
 
-// Copies are the commonest, so that the branches grow deep before something cuts them down. Only a
-// run that names heirs replaces holders.
-table Action.weight(self) -> Size {
-  :copy                         => 12
-  :close                        => 6
-  :lend or :transfer            => 3
-  :narrow                       => 3
-  :insert or :redirect          => 2
-  :recall                       => 2
-  :add_holder or :remove_holder => 1
-  :replace_holder               => 0
-}
-
 // Gives most of the rights, or takes away a few, so that a branch can go on growing.
 fn draw_rights(edit rng: random.Rng, action: Action) -> List<Right>? {
   if action is :narrow { return Right.all.filter(_ => rng.below(4) == 0) }
@@ -318,17 +323,10 @@ fn draw_rights(edit rng: random.Rng, action: Action) -> List<Right>? {
 }
 
 // Most steps use a handle that works. The rest use any caller, owner and number.
-fn draw_step(edit rng: random.Rng, model: Model, names_rights: Bool, names_heirs: Bool) -> Step {
-  var actions = Action.all.flat_map(action => List.filled(action.weight(), action))
-  actions.retain(action => names_rights or action is not :narrow)
-
-  // A holder is added as often as one is replaced, or a run would soon have nobody left.
-  if names_heirs {
-    actions.extend([:replace_holder, :add_holder, :replace_holder, :add_holder])
-  }
-
+fn draw_step(edit rng: random.Rng, model: Model, run: Run) -> Step {
+  actions = Action.all.flat_map(action => List.filled(action.weight(run), action))
   action = actions[rng.below(actions.size)]
-  named = if names_rights { draw_rights(edit rng, action) } else { none }
+  named = if run is :basic { none } else { draw_rights(edit rng, action) }
   to = rng.below(model.members.size)
   working = model.records.filter(record => record.works)
   if not working.is_empty() and rng.below(8) > 0 {
@@ -342,18 +340,18 @@ fn draw_step(edit rng: random.Rng, model: Model, names_rights: Bool, names_heirs
 }
 
 test "the table agrees with a model that forgets nothing" (seed: u64) {
-  expect_agreement(seed, names_rights: false)
+  expect_agreement(seed, :basic)
 }
 
 test "the table agrees with the model when rights are named and taken away" (seed: u64) {
-  expect_agreement(seed, names_rights: true)
+  expect_agreement(seed, :with_rights)
 }
 
 test "the table agrees with the model when holders leave their handles to heirs" (seed: u64) {
-  expect_agreement(seed, names_rights: true, names_heirs: true)
+  expect_agreement(seed, :with_heirs)
 }
 
-fn expect_agreement(seed: u64, names_rights: Bool, names_heirs: Bool = false) {
+fn expect_agreement(seed: u64, run: Run) {
   var rng = random.new(seed), real = Real { tickets: HandleTable.new() }, model = Model {}
   for _ in 0..5 {
     real.holders.push(real.tickets.add_holder())
@@ -363,7 +361,7 @@ fn expect_agreement(seed: u64, names_rights: Bool, names_heirs: Bool = false) {
   // Each step has its own number to store, so a value that comes back twice or never is noticed.
   var handed_back = List<Int>()
   for new_value in 0..150 {
-    step = draw_step(edit rng, model, names_rights, names_heirs)
+    step = draw_step(edit rng, model, run)
     outcome = model.run(step, new_value)
     expect real.run(step, new_value) == outcome
     expect_same_state(real, model)
