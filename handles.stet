@@ -14,6 +14,8 @@ import ./books/permits { Permits }
 import ./books/rights as rights_book
 import ./books/values { Values }
 
+part claims/terms, claims/laws
+
 pub type Holder<T> = directory.Holder<T>
 pub type Handle<T> = directory.Handle<T>
 pub type ValueId<T> = values.ValueId<T>
@@ -745,220 +747,4 @@ fn HandleTable.remove(edit self, id: Id) -> T? {
   @lineage.remove(id)
   @permits.forget(id)
   @values.detach(id)
-}
-
-// Laws
-
-// A value is in the table for just as long as some handle reaches it. So the call that takes away
-// its last handle takes it out, and by that call's `balances`, hands it back.
-pub proof fn is_stored_while_reached<T: Owned>(handles: HandleTable<T>, value_id: ValueId<T>) {
-  claim (handles.value(value_id) is not none)
-    == any handle: Handle<T> { handles.reaches(handle) == value_id }
-
-  // These steps name a handle that reaches a stored value.
-  values.has_a_handle(handles.values, value_id)
-  prove every id: Id {
-    if handles.values.target_of(id) == value_id {
-      handles.directory.handle_of(id) is some(handle) and handles.reaches(handle) == value_id
-    }
-  }
-}
-
-// A handle gets its own holder the value that it reaches, and gets anyone else nothing. It only
-// gets its holder a value that can be changed if it has the right to edit.
-pub proof fn only_serves_its_holder<T: Owned>(
-  handles: HandleTable<T>,
-  holder: Holder<T>,
-  handle: Handle<T>,
-) {
-  claim (handles.read(holder, handle) is not none)
-    == (handle.owner() == holder and handles.works(handle))
-  claim if handle.owner() == holder and handles.reaches(handle) is some(value_id) {
-    identical(handles.read(holder, handle), handles.value(value_id))
-  }
-
-  claim if handles.allows(handle, :edit) {
-    identical(handles.get(holder, handle), handles.read(holder, handle))
-  } else {
-    handles.get(holder, handle) is none
-  }
-
-  claim holder.handle(handle.number).owner() == holder
-}
-
-// A handle never has a right that one it descends from lacks.
-pub proof fn has_no_more_than_its_ancestors<T: Owned>(
-  handles: HandleTable<T>,
-  handle: Handle<T>,
-  ancestor: Handle<T>,
-  right: Right,
-) {
-  claim if handles.descends(handle, ancestor) and handles.allows(handle, right) {
-    handles.allows(ancestor, right)
-  }
-}
-
-// Definitions that the claims are written in, which are never compiled
-
-pub spec fn HandleTable.has_mark_of(self, other: HandleTable<T>) -> Bool {
-  @directory.mark == other.directory.mark
-}
-
-// Whether a handle works for the holder that it was given to.
-pub spec fn HandleTable.works(self, handle: Handle<T>) -> Bool {
-  @directory.id_of(handle) is not none
-}
-
-// The value that a handle reaches, or none if it doesn't work.
-pub spec fn HandleTable.reaches(self, handle: Handle<T>) -> ValueId<T>? {
-  @values.target_of(try @directory.id_of(handle))
-}
-
-// A handle's rights, or none if it doesn't work.
-pub spec fn HandleTable.rights(self, handle: Handle<T>) -> Rights? {
-  @permits.of(try @directory.id_of(handle))
-}
-
-// Whether a handle works, and has a right.
-pub spec fn HandleTable.allows(self, handle: Handle<T>, right: Right) -> Bool {
-  @rights(handle) is some(held) and held.has(right)
-}
-
-// Whether a handle reaches a value, and has the right if one is named.
-spec fn HandleTable.reaches_with(
-  self,
-  handle: Handle<T>,
-  value_id: ValueId<T>,
-  right: Right?,
-) -> Bool {
-  @reaches(handle) == value_id and if right is some(needed) { @allows(handle, needed) }
-}
-
-// Whether a handle has the right to copy, and each right that's named.
-spec fn HandleTable.allows_giving(self, handle: Handle<T>, grant: Grant) -> Bool {
-  @allows(handle, :copy) and every right: Right {
-    if grant is :only(named) and named.has(right) { @allows(handle, right) }
-  }
-}
-
-// Whether a new handle has just the rights that were named, or else those of its source.
-spec fn HandleTable.is_given(self, handle: Handle<T>, grant: Grant, from: Handle<T>) -> Bool {
-  @rights(handle) == if grant is :only(named) { some(named) } else { @rights(from) }
-}
-
-// The reason that's given for a call on a handle, if it's refused.
-spec fn first_refusal(is_held: Bool, is_allowed: Bool) -> Refusal {
-  if not is_held { :not_held } else if not is_allowed { :missing_right } else { :unknown_holder }
-}
-
-pub spec fn HandleTable.keeps_rights(self, before: HandleTable<T>) -> Bool {
-  every handle: Handle<T> {
-    if before.works(handle) and @works(handle) { @rights(handle) == before.rights(handle) }
-  }
-}
-
-pub spec fn HandleTable.adds_no_rights(self, before: HandleTable<T>) -> Bool {
-  every handle: Handle<T> {
-    every right: Right {
-      if before.works(handle) and @allows(handle, right) { before.allows(handle, right) }
-    }
-  }
-}
-
-// Whether both handles work, and the first was copied from the second, directly or not. The claims
-// on `insert`, `copy`, `lend` and `transfer` say how this comes about.
-pub spec fn HandleTable.descends(self, handle: Handle<T>, ancestor: Handle<T>) -> Bool {
-  @directory.id_of(handle) is some(id)
-    and @directory.id_of(ancestor) is some(above)
-    and @lineage.descends(id, above)
-}
-
-// Whether a handle doesn't work, and its number has been used up.
-pub spec fn HandleTable.is_dead(self, handle: Handle<T>) -> Bool {
-  @directory.is_used(handle) and not @works(handle)
-}
-
-pub spec fn HandleTable.keeps_dead(self, before: HandleTable<T>) -> Bool {
-  every handle: Handle<T> {
-    if before.is_dead(handle) or (before.works(handle) and not @works(handle)) { @is_dead(handle) }
-  }
-}
-
-// Whether an id names no value, and has been used up.
-pub spec fn HandleTable.is_retired(self, value_id: ValueId<T>) -> Bool {
-  @values.is_retired(value_id)
-}
-
-pub spec fn HandleTable.keeps_retired(self, before: HandleTable<T>) -> Bool {
-  @values.keeps_retired(before.values)
-}
-
-pub spec fn HandleTable.keeps_lineage(self, before: HandleTable<T>) -> Bool {
-  every handle: Handle<T> {
-    every other: Handle<T> {
-      if before.works(handle) and before.works(other) and @works(handle) and @works(other) {
-        @descends(handle, other) == before.descends(handle, other)
-      }
-    }
-  }
-}
-
-spec fn HandleTable.keeps_values(self, before: HandleTable<T>) -> Bool {
-  every value_id: ValueId<T> {
-    if @value(value_id) is some(now) and before.value(value_id) is some(was) { identical(now, was) }
-  }
-}
-
-// Whether the values that were stored or came in are just those that are stored now or went out.
-pub spec fn HandleTable.balances(
-  self,
-  before: HandleTable<T>,
-  came_in: [T],
-  went_out: [T],
-) -> Bool {
-  @values.balances(before.values, came_in, went_out)
-}
-
-// Whether a holder has one new handle, which has no descendants, and all the others reach what they
-// did.
-spec fn HandleTable.adds(
-  self,
-  before: HandleTable<T>,
-  handle: Handle<T>,
-  holder: Holder<T>,
-) -> Bool {
-  handle.owner() == holder
-    and @works(handle)
-    and not before.works(handle)
-    and every other: Handle<T> {
-      not @descends(other, handle) and (other == handle or @reaches(other) == before.reaches(other))
-    }
-}
-
-// Whether these ids have been removed, and the other handles are as they were.
-spec fn HandleTable.lacks(self, before: HandleTable<T>, ids: [Id]) -> Bool {
-  @has_mark_of(before)
-    and @directory.has_holders_of(before.directory)
-    and @directory.keeps_used(before.directory)
-    and @lineage.agrees_with(before.lineage)
-    and @values.are_among(before.values, new: none)
-    and @keeps_retired(before)
-    and every id: Id {
-      if ids.has(id) {
-        not @lineage.has(id)
-      } else {
-        @directory.handle_of(id) == before.directory.handle_of(id)
-          and @values.target_of(id) == before.values.target_of(id)
-          and @permits.of(id) == before.permits.of(id)
-      }
-    }
-}
-
-// Whether nothing has changed but who has which handle, and under which number.
-spec fn HandleTable.has_only_moved_handles(self, before: HandleTable<T>) -> Bool {
-  identical(@values, before.values)
-    and identical(@lineage, before.lineage)
-    and identical(@permits, before.permits)
-    and @directory.has_holders_of(before.directory)
-    and @directory.keeps_used(before.directory)
 }

@@ -1,5 +1,6 @@
 // Laws about whole runs of calls, which say what must never happen to a host. This file is only
-// here for its proofs, and the package's users can't import it.
+// here for its proofs, and the package's users can't import it. The laws about a table as it stands
+// are in claims/laws.stet, where users can.
 //
 // The claims about panics are here, and not in a `must only panic explicitly` line in handles.stet,
 // since the release of a program that imports the package can't prove that line, and would fail.
