@@ -4,7 +4,9 @@
 # test/importer.sh are those in tests/every_call.stet. So each method has to be in both.
 set -eu
 
-methods=$(sed -n 's/^pub \(inline \)\{0,1\}fn HandleTable\.\([a-z0-9_]*\).*/\2/p' handles.stet)
+# `stet doc` lists a module's methods whichever of its parts they're in.
+methods=$(stet doc handles.stet --quiet \
+  | sed -n 's/^pub \(inline \)\{0,1\}fn HandleTable\.\([a-z0-9_]*\).*/\2/p')
 test -n "$methods"
 
 status=0
