@@ -23,7 +23,7 @@ import ./books/rights as rights_book
 import ./books/values { Values }
 
 part calls/reading, calls/holders, calls/giving, calls/taking_back, calls/helpers
-part claims/terms, claims/laws
+part claims/terms, claims/heirs, claims/laws
 
 pub type Holder<T> = directory.Holder<T>
 pub type Handle<T> = directory.Handle<T>

@@ -131,6 +131,7 @@ pub fn HandleTable.transfer(
   claim succeeds == (is_held and is_allowed and (old self).has_holder(to))
   claim if fails refusal { refusal == first_refusal(is_held, is_allowed) }
   claim if succeeds { @rights(result) == (old self).rights(handle) }
+  claim if succeeds { @renames(old self, was: handle, now: result) }
   claim if succeeds {
     @has(to, result) and not (old self).works(result) and not @works(handle)
   }

@@ -106,7 +106,7 @@ pub spec fn HandleTable.keeps_lineage(self, before: HandleTable<T>) -> Bool {
   }
 }
 
-spec fn HandleTable.keeps_values(self, before: HandleTable<T>) -> Bool {
+pub spec fn HandleTable.keeps_values(self, before: HandleTable<T>) -> Bool {
   every value_id: ValueId<T> {
     if @value(value_id) is some(now) and before.value(value_id) is some(was) { identical(now, was) }
   }
@@ -164,4 +164,19 @@ spec fn HandleTable.has_only_moved_handles(self, before: HandleTable<T>) -> Bool
     and identical(@permits, before.permits)
     and @directory.has_holders_of(before.directory)
     and @directory.keeps_used(before.directory)
+}
+
+// Whether one handle has moved to its new holder's next number, and nothing else has changed.
+spec fn HandleTable.renames(self, before: HandleTable<T>, was: Handle<T>, now: Handle<T>) -> Bool {
+  @has_only_moved_handles(before)
+    and now.number == before.directory.last_number(now.owner()) + 1
+    and now.number == @directory.last_number(now.owner())
+    and every other: Handle<T> {
+      @directory.id_of(other)
+        == if other == was {
+          none
+        } else {
+          before.directory.id_of(if other == now { was } else { other })
+        }
+    }
 }
