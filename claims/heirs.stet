@@ -96,3 +96,98 @@ spec fn HandleTable.carries_over_descent_among(
     }
   }
 }
+
+// The rest of this file is for `transfer_all`, which works in the ids that the books share.
+
+// Whether each inherited handle has the id that it had.
+spec fn HandleTable.carries_over_ids(
+  self,
+  before: HandleTable<T>,
+  inherited: [Inherited<T>],
+) -> Bool {
+  every pair in inherited {
+    @directory.id_of(pair.now) == before.directory.id_of(pair.was)
+  }
+}
+
+// Whether the holder has lost the handles that could be transferred, and all others are where they
+// were.
+spec fn HandleTable.leaves_the_rest(self, before: HandleTable<T>, holder: Holder<T>) -> Bool {
+  every handle: Handle<T> {
+    if before.works(handle) {
+      @directory.id_of(handle)
+        == if handle.owner() == holder and before.allows(handle, :transfer) {
+          none
+        } else {
+          before.directory.id_of(handle)
+        }
+    }
+  }
+}
+
+// Whether the first `done` of these handles, and no others, have moved to the heir's next numbers.
+spec fn HandleTable.has_moved_first(
+  self,
+  before: HandleTable<T>,
+  done: Int,
+  movable: [Handle<T>],
+  heir: Holder<T>,
+) -> Bool {
+  last = before.directory.last_number(heir)
+  @directory.last_number(heir) == last + done and every handle: Handle<T> {
+    @directory.id_of(handle)
+      == if handle.owner() == heir and last < handle.number <= last + done {
+        before.directory.id_of(movable[handle.number - last - 1])
+      } else if movable[..done].has(handle) {
+        none
+      } else {
+        before.directory.id_of(handle)
+      }
+  }
+}
+
+// Whether the pairs match the first `done` of these handles with the heir's next numbers.
+spec fn pairs_first<T: Owned>(
+  inherited: [Inherited<T>],
+  done: Int,
+  movable: [Handle<T>],
+  heir: Holder<T>,
+  before: HandleTable<T>,
+) -> Bool {
+  last = before.directory.last_number(heir)
+  inherited.size == done and every at in 0..done {
+    inherited[at].was == movable[at] and inherited[at].now == heir.handle(last + at + 1)
+  }
+}
+
+// Once all of the handles have moved, the pairs name just those, by their old and their new names.
+proof fn pairs_name_what_moved<T: Owned>(
+  after: HandleTable<T>,
+  before: HandleTable<T>,
+  inherited: [Inherited<T>],
+  movable: [Handle<T>],
+  holder: Holder<T>,
+  heir: Holder<T>,
+) {
+  spec last = before.directory.last_number(heir)
+
+  require before.has_holder(heir) and heir != holder
+  require every handle in movable { before.has(holder, handle) }
+  require after.has_moved_first(before, movable.size, movable, heir)
+  require pairs_first(inherited, movable.size, movable, heir, before)
+
+  claim every handle: Handle<T> {
+    movable.has(handle) == any pair in inherited { pair.was == handle }
+  }
+
+  claim after.adds_just(before, inherited)
+
+  prove every at in 0..movable.size { inherited[at].was == movable[at] }
+  prove every pair in inherited { after.works(pair.now) and not before.works(pair.now) }
+  prove every handle: Handle<T> {
+    if after.works(handle) and not before.works(handle) {
+      last < handle.number <= last + inherited.size
+        and inherited[handle.number - last - 1].now == handle
+    }
+  }
+}
