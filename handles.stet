@@ -19,7 +19,7 @@ import ./books/directory { Directory }
 import ./books/ids { Id, Mark }
 import ./books/lineage { Lineage }
 import ./books/permits { Permits }
-import ./books/rights as rights_book
+import ./books/rights
 import ./books/values { Values }
 
 part calls/reading, calls/holders, calls/giving, calls/taking_back, calls/helpers
@@ -28,8 +28,8 @@ part claims/terms, claims/heirs, claims/laws
 pub type Holder<T> = directory.Holder<T>
 pub type Handle<T> = directory.Handle<T>
 pub type ValueId<T> = values.ValueId<T>
-pub type Right = rights_book.Right
-pub type Rights = rights_book.Rights
+pub type Right = rights.Right
+pub type Rights = rights.Rights
 
 // The rights for a copy or a loan to give: the same as its source has now, or only those that are
 // named. This isn't a `Rights?`, since `none` would read as no rights and give them all.
@@ -70,6 +70,8 @@ pub data Inherited<T> { was: Handle<T>, now: Handle<T> }
 // that the holder got them.
 pub data Succession<T: Owned> {
   inherited: List<Inherited<T>>,
+  // This was added later. The default has to stay, so that a program which builds a Succession
+  // without it, as a test or a fake might, still compiles.
   closed: List<Handle<T>> = [],
   handed_back: List<T>,
 }
@@ -77,10 +79,15 @@ pub data Succession<T: Owned> {
 // A table can't be copied, since a copy would hand each value back a second time, and would go on
 // honoring the handles that the original cancels.
 pub unique type HandleTable<T: Owned> {
-  directory: Directory<T>,
-  values: Values<T>,
-  lineage: Lineage,
-  permits: Permits,
+  // These four are the table's books. Each answers one question about a handle, and knows nothing
+  // of the other three, though they all know the handle by the same private Id. A call looks up the
+  // Id in the directory, checks all that could refuse it, and only then changes the books. A
+  // transfer changes just the directory, a redirect the values and a narrowing the permits, while a
+  // close or a recall takes handles out of all four.
+  directory: Directory<T>,  // Who holds it, and under which number?
+  values: Values<T>,        // Which value does it reach?
+  lineage: Lineage,         // Which handles was it copied from?
+  permits: Permits,         // Which rights does it have?
 }
   // The books have the same handles.
   claim every id: Id { @lineage.has(id) == (@directory.handle_of(id) is not none) }

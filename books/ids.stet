@@ -1,5 +1,6 @@
-// The name that the table's books share for one handle. Unlike the handle's number, it stays the
-// same when the handle is transferred. It's never reused, and callers never see it.
+// The name that the table's four books (see HandleTable) share for one handle. Unlike the handle's
+// number, it stays the same when the handle is transferred. It's never reused, and callers never
+// see it.
 pub type Id = distinct Int
 
 // Tells one table from the others. It's on each holder, handle and value id that the table gives

@@ -3,9 +3,7 @@
 
 part of handles
 
-pub spec fn HandleTable.has_mark_of(self, other: HandleTable<T>) -> Bool {
-  @directory.mark == other.directory.mark
-}
+// What a handle or a value is now
 
 // Whether a handle works for the holder that it was given to.
 pub spec fn HandleTable.works(self, handle: Handle<T>) -> Bool {
@@ -37,6 +35,26 @@ spec fn HandleTable.reaches_with(
   @reaches(handle) == value_id and if right is some(needed) { @allows(handle, needed) }
 }
 
+// Whether both handles work, and the first was copied from the second, directly or not. The claims
+// on `insert`, `copy`, `lend`, `transfer` and `replace_holder` say how this comes about.
+pub spec fn HandleTable.descends(self, handle: Handle<T>, ancestor: Handle<T>) -> Bool {
+  @directory.id_of(handle) is some(id)
+    and @directory.id_of(ancestor) is some(above)
+    and @lineage.descends(id, above)
+}
+
+// Whether a handle doesn't work, and its number has been used up.
+pub spec fn HandleTable.is_dead(self, handle: Handle<T>) -> Bool {
+  @directory.is_used(handle) and not @works(handle)
+}
+
+// Whether an id names no value, and has been used up.
+pub spec fn HandleTable.is_retired(self, value_id: ValueId<T>) -> Bool {
+  @values.is_retired(value_id)
+}
+
+// What a call allows and gives
+
 // Whether a handle has the right to copy, and each right that's named.
 spec fn HandleTable.allows_giving(self, handle: Handle<T>, grant: Grant) -> Bool {
   @allows(handle, :copy) and every right: Right {
@@ -54,6 +72,12 @@ spec fn first_refusal(is_held: Bool, is_allowed: Bool) -> Refusal {
   if not is_held { :not_held } else if not is_allowed { :missing_right } else { :unknown_holder }
 }
 
+// What stays the same from one version of a table to the next
+
+pub spec fn HandleTable.has_mark_of(self, other: HandleTable<T>) -> Bool {
+  @directory.mark == other.directory.mark
+}
+
 pub spec fn HandleTable.keeps_rights(self, before: HandleTable<T>) -> Bool {
   every handle: Handle<T> {
     if before.works(handle) and @works(handle) { @rights(handle) == before.rights(handle) }
@@ -68,28 +92,10 @@ pub spec fn HandleTable.adds_no_rights(self, before: HandleTable<T>) -> Bool {
   }
 }
 
-// Whether both handles work, and the first was copied from the second, directly or not. The claims
-// on `insert`, `copy`, `lend` and `transfer` say how this comes about.
-pub spec fn HandleTable.descends(self, handle: Handle<T>, ancestor: Handle<T>) -> Bool {
-  @directory.id_of(handle) is some(id)
-    and @directory.id_of(ancestor) is some(above)
-    and @lineage.descends(id, above)
-}
-
-// Whether a handle doesn't work, and its number has been used up.
-pub spec fn HandleTable.is_dead(self, handle: Handle<T>) -> Bool {
-  @directory.is_used(handle) and not @works(handle)
-}
-
 pub spec fn HandleTable.keeps_dead(self, before: HandleTable<T>) -> Bool {
   every handle: Handle<T> {
     if before.is_dead(handle) or (before.works(handle) and not @works(handle)) { @is_dead(handle) }
   }
-}
-
-// Whether an id names no value, and has been used up.
-pub spec fn HandleTable.is_retired(self, value_id: ValueId<T>) -> Bool {
-  @values.is_retired(value_id)
 }
 
 pub spec fn HandleTable.keeps_retired(self, before: HandleTable<T>) -> Bool {
@@ -121,6 +127,8 @@ pub spec fn HandleTable.balances(
 ) -> Bool {
   @values.balances(before.values, came_in, went_out)
 }
+
+// How one version of a table differs from the one before
 
 // Whether a holder has one new handle, which has no descendants, and all the others reach what they
 // did.

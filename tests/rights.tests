@@ -14,7 +14,7 @@ fn overwrite(
   true
 }
 
-test "a handle with no rights can only read, recall and close" {
+test "a handle with no rights can only read, narrow, recall and close" {
   var documents = HandleTable<Text>.new()
   Cast { host, plugin, helper, draft, .. } = set_up(edit documents)
   given = documents.copy(host, draft, to: plugin, rights: only([]))
@@ -31,6 +31,7 @@ test "a handle with no rights can only read, recall and close" {
     value: "fake",
   }
 
+  expect documents.narrow(plugin, given, without: Rights.all()) succeeds
   expect documents.recall(plugin, given).is_empty() and documents.handles_of(plugin) == [given]
   expect documents.holders_of(try documents.value_id(host, draft)) == [host, plugin]
   expect overwrite(edit documents, host, draft, "final")
