@@ -307,7 +307,7 @@ never looks inside a value.
 - That marks use all 63 bits.
 - That closed handles don't pile up inside the table, and nor does the room that they took.
 - That a million handles in the first of the costly shapes above stay within the larger figure
-  (test/memory.stet), and that 20,000 counts and copies at a quota of 100,000 take under a second.
+  (test/bytes_per_handle.stet), and that 20,000 counts and copies at a quota of 100,000 take under a second.
 - That a program which imports the package can be released with the grant above, and that the
   examples print what their comments say (test/importer.sh).
 - That copying a table, forging a holder, editing what `read` returns or mixing up tables of
@@ -316,4 +316,21 @@ never looks inside a value.
   (test/every_method.sh).
 
 The times and the usual sizes above are measured by hand, with test/scale.stet. The larger sizes are
-measured by slow/memory.sh, which is run by hand too.
+measured by slow/costly_shapes.sh, which is run by hand too.
+
+## Working on the package
+
+| Where | What it has |
+|-|-|
+| handles.stet | The public types, the claims that hold for every call, and a list of where each call is. |
+| calls/ | The table's calls, each with its claims, and their private helpers. |
+| books/ | The four records that a table keeps of its handles, which handles.stet explains, and the small types that they use. |
+| claims/ | The terms that the claims are written in, and the laws about a table as it stands. |
+| proved.stet | The laws about whole runs of calls, and the claim that no call panics. |
+| proofs/ | The proofs that took a long search. `stet prove` writes them, and they're committed. |
+| handles.tests, tests/ | The tests, which `stet test` runs. The basic calls are in handles.tests, each other subject has a file in tests/, and tests/cast.tests has the setup that they share. |
+| test/ | The scripts, which `stet test --scripts` runs too. They check what only a built program or another project can show, such as time, memory and this page's examples. |
+| slow/ | A script that takes too long for every change. Run it by hand after you change what the table stores. |
+
+A change has to pass `stet prove --thorough`, and then `stet test --thorough --scripts`. NOTES.md has
+the rules that must always hold, and the finer ones that this page leaves out.

@@ -1,6 +1,6 @@
 // Uses the table in a way that takes much memory for each working handle, and checks that the whole
 // process stays within the largest figure that README.md gives. With no arguments it makes a
-// million handles in one such way, and slow/memory.sh passes it others.
+// million handles in one such way, and slow/costly_shapes.sh passes it others.
 import handles { Grant, Handle, HandleTable, Holder, Rights }
 import io
 import unix { Process }

@@ -6,12 +6,12 @@ set -eu
 
 work=$(mktemp -d)
 trap 'rm -rf "$work"' EXIT
-stet build test/memory.stet -o "$work/memory"
+stet build test/bytes_per_handle.stet -o "$work/bytes_per_handle"
 
 status=0
 measure() {
   printf '%s: ' "$*"
-  "$work/memory" "$@" || status=1
+  "$work/bytes_per_handle" "$@" || status=1
 }
 
 # The table's maps have just doubled at 65,600 handles. The churns are chosen to leave a set with
