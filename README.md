@@ -4,8 +4,17 @@ A table of handles that can be copied onward from holder to holder, where recall
 everything that was derived from it. Use it in a host that gives plug-ins access to documents,
 connections or anything else that it may want to take back, or to give only some rights to.
 
-Add it to a project with `stet add DIR local/handles`, where DIR is this folder. Then write
-`may use Random` below its entry in package.stet, since each new table draws a random mark.
+Add it to a project with `stet add DIR local/handles`, where DIR is this folder.
+
+<!-- test/set_up_app.sh gives the scripts' projects just the grant on the next line. -->
+Then write `may use Random` below its entry in package.stet, since each new table draws a random
+mark.
+
+<!--
+test/importer.sh releases and runs every block of code on this page, so each has to be a whole
+program. A comment at the end of a line is what that line has to print. The first block has to be
+the same as tests/first_example.stet, but for its import.
+-->
 
 ```stet
 import local/handles { HandleTable, Holder, Loan, Rights }
@@ -217,6 +226,8 @@ make and cancel.
 
 A table's memory is in proportion to the most handles and holders that it has had at once. In
 ordinary use, with a million handles, each one takes about 370 bytes, or 400 if it lacks a right.
+
+<!-- test/bytes_per_handle.stet holds the table to the one number on the next line. -->
 But **size a quota by 1,900 bytes for each working handle,** which is the most that has been
 measured, rounded up. It isn't a proved limit, and it leaves out what the values themselves own.
 

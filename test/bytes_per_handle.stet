@@ -1,5 +1,5 @@
 // Uses the table in a way that takes much memory for each working handle, and checks that the whole
-// process stays within the largest figure that README.md gives. With no arguments it makes a
+// process stays within the figure that README.md gives for a quota. With no arguments it makes a
 // million handles in one such way, and slow/costly_shapes.sh passes it others.
 import handles { Grant, Handle, HandleTable, Holder, Rights }
 import io
@@ -80,16 +80,19 @@ fn Scene.grow_chain(edit self, first: Handle<Text>, shape: Shape) {
   }
 }
 
-// Returns the largest number that README.md follows with the word "bytes".
+// Returns the figure on the line of README.md that follows the comment addressed to this file.
 fn promised_bytes() -> Int {
-  readme = io.read("README.md").utf8_lossy().replace(",", "")
-  words = readme.words().list()
+  readme = io.read("README.md").utf8_lossy()
+  lines = readme.lines()
   var figures = List<Int>()
-  for at in 1..words.size {
-    if words[at].starts_with("bytes") and words[at - 1].to_int() is some(n) { figures.push(n) }
+  for at in 1..lines.size {
+    if lines[at - 1].starts_with("<!-- test/bytes_per_handle.stet ") {
+      figures.append(lines[at].replace(",", "").words().filter_map(word => word.to_int()))
+    }
   }
 
-  figures.max() else panic("README.md gives no figure in bytes")
+  [figure] = figures else panic("README.md has to mark exactly one figure for this check")
+  figure
 }
 
 fn main() -> u8 {

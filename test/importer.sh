@@ -1,50 +1,41 @@
 #!/bin/sh
-# Does what a user would: adds the package to a new project, releases that, and runs it. Such a
+# Releases and runs the README's examples and tests/every_call.stet in a user's project. Such a
 # release can fail when the package's own passes, since it doesn't assume the package's claims.
 set -eu
 
-package=$PWD
-work=$(mktemp -d)
-trap 'rm -rf "$work"' EXIT
+. test/set_up_app.sh
 
-stet new "$work/app" tool empty > /dev/null
-cd "$work/app"
+# Each block of code in the README becomes a program, from src/example_1 on. One that isn't marked
+# `stet` is an error, so that none is skipped unnoticed.
+awk '
+  /^ *(```|~~~)/ && file { file = ""; next }
+  /^```stet$/ {
+    system("mkdir src/example_" ++count)
+    file = "src/example_" count "/main.stet"
+    next
+  }
+  /^ *(```|~~~)/ { print "README.md:" NR ": only a block marked stet can be run."; exit 1 }
+  file { print > file }
+' "$package/README.md"
 
-# `add` exits with 3 to ask for a grant, and the one that the README gives has to be enough.
-stet add "$package" local/handles || test $? = 3
-sed -n 's/.*`\(may use [^`]*\)`.*/  \1/p' "$package/README.md" >> package.stet
-
-# Prints one of the README's examples, counting from 1.
-example() {
-  awk -v wanted="$1" '/^```$/ { inside = 0 } inside && n == wanted; /^```stet$/ { inside = 1; n++ }' \
-    "$package/README.md"
-}
-
-mkdir src/rights src/upgrade src/every_call
-example 1 > src/main.stet
-example 2 > src/rights/main.stet
-example 3 > src/upgrade/main.stet
-sed 's|^import handles |import local/handles |' "$package/tests/every_call.stet" \
-  > src/every_call/main.stet
-stet release
+# Prints one of the package's own programs, as a user would write it.
+as_user() { sed 's|^import handles |import local/handles |' "$package/$1"; }
 
 # tests/first_example.tests tries the README's first example on plug-ins that misbehave.
-sed 's|^import handles |import local/handles |' "$package/tests/first_example.stet" \
-  | diff -u src/main.stet -
+as_user tests/first_example.stet | diff -u src/example_1/main.stet -
 
-# In the README's examples, a comment at the end of a line is what that line prints.
-expect_comments() {
-  sed -n 's|.*[^ ]   *// ||p' "$1" > "$work/promised"
-  test -s "$work/promised"
-  "$2" > "$work/printed"
+as_user tests/every_call.stet > src/main.stet
+stet release
+
+# In an example, a comment at the end of a line is what that line prints.
+for example in src/example_*; do
+  sed -n 's|.*[^ ]   *// ||p' "$example/main.stet" > "$work/promised"
+  test -s "$work/promised" || { echo "$example doesn't say what it prints."; exit 1; }
+  "out/${example#src/}" > "$work/printed"
   diff -u "$work/promised" "$work/printed"
-}
+done
 
-expect_comments src/main.stet out/main
-expect_comments src/rights/main.stet out/rights
-expect_comments src/upgrade/main.stet out/upgrade
-
-out/every_call > "$work/printed"
+out/main > "$work/printed"
 diff -u - "$work/printed" <<END
 true false
 false

@@ -3,14 +3,7 @@
 # if a type were loosened. So this tries each misuse, and expects the compiler's error for it.
 set -eu
 
-package=$PWD
-work=$(mktemp -d)
-trap 'rm -rf "$work"' EXIT
-
-stet new "$work/app" tool empty > /dev/null
-cd "$work/app"
-stet add "$package" local/handles > /dev/null 2>&1 || test $? = 3
-echo "  may use Random" >> package.stet
+. test/set_up_app.sh
 
 # Checks a program that ends with the given line.
 check() {
