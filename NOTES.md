@@ -42,4 +42,3 @@
 - A redirect overrides earlier ones in its branch, and no call sends a handle back to the value that
   it had. To restore access, recall the branch and give a new copy.
 - A substitute that no handle ends up reaching is handed straight back.
-- A holder that's named as its own heir is refused as `:unknown_holder`.

@@ -1,14 +1,32 @@
 # handles
 
-A table of handles that can be copied onward from holder to holder, where recalling one cancels
-everything that was derived from it. Use it in a host that gives plug-ins access to documents,
-connections or anything else that it may want to take back, or to give only some rights to.
+This package is a table of handles that can be copied onward from holder to holder, where recalling
+one cancels everything that was derived from it. Use it in a host that gives plug-ins access to
+documents, connections or anything else that it may want to take back, or to give only some rights
+to.
 
-Add it to a project with `stet add DIR local/handles`, where DIR is this folder.
+To add it to a project, run `stet add DIR local/handles`, where DIR is this folder.
 
 <!-- test/set_up_app.sh gives the scripts' projects just the grant on the next line. -->
 Then write `may use Random` below its entry in package.stet, since each new table draws a random
-mark.
+mark, by which it tells its own handles from another table's.
+
+## Lending a value and taking it back
+
+The host keeps the table, and makes each call on behalf of a *holder*, such as a plug-in, a helper
+or itself. A holder reaches a value through a *handle*, which is useless to any other holder.
+
+- A value's *first handle* is the one that `insert` returns.
+- A handle's *descendants*, or its *branch*, are the handles that were copied or lent from it,
+  directly or not, even if those in between have been closed or transferred. A *recall* cancels
+  them, a *redirect* makes them reach a substitute, and a *narrowing* takes away some of their
+  rights.
+- A *loan* is a copy that can be taken back by itself. The borrower gets the `given` handle, and the
+  lender gets a `kept` one, whose branch is just that loan.
+- A value is *handed back*, for you to dispose of, by the call that takes away its last handle.
+
+Save this program as src/main.stet, and run it with `stet run`. A comment at the end of a line shows
+what that line prints.
 
 <!--
 test/importer.sh releases and runs every block of code on this page, so each has to be a whole
@@ -59,10 +77,63 @@ fn dispose(text: Str) { Console.print("done with {text}") }
 
 demo/main.stet is a longer program, which also lists who can reach what.
 
+### Ending a loan
+
+**Recall the kept handle, and then close it,** as `end_loan` does above. The recall cancels the
+borrower's handle and every copy that came from it, whoever has them now.
+
+Closing alone cancels nothing. The borrower's handle and its copies go on working, and keep their
+value in the table. After that they can only be recalled from higher up, along with every other copy
+of that handle. Removing the borrower isn't enough either, since that leaves the copies that it gave
+to others, which may include the host.
+
+### Redacting a loan
+
+**Take away `:edit` and `:redirect` before you redirect,** as `redact` does above. They're two of
+the [rights](#rights) that a handle can have. A redirect changes no rights, so a borrower with
+either one could put back the text that it read earlier, and its helpers' handles would read that
+again.
+
+That protects the handles below the kept one. A borrower still knows what it has read, and whoever
+has a handle above the kept one, with `:redirect`, can still redirect the whole branch.
+
+## Calls
+
+| Call | What it does |
+|-|-|
+| `HandleTable<T>.new()` | Makes an empty table for values of type T. |
+| `add_holder()` | Adds a holder, who has no handles yet. `has_holder(holder)` says whether one is still in the table. |
+| `insert(holder, value)` | Stores a value, and gives the holder the first handle to it. |
+| `read(holder, handle)` | Returns the value, only to be read, or none. `has` just says which. |
+| `get(holder, handle)` | Returns the value, to change in place, or none if the handle can't edit it. |
+| `rights_of(holder, handle)` | Returns the handle's rights, or none if it doesn't work for this holder. That differs from the empty set. |
+| `copy(holder, handle, to, rights)` | Gives `to` a new handle, which descends from this one. `rights` is `:only(set)`, or `:same` if it's left out. |
+| `lend(holder, handle, to, rights)` | Does the same, but the giver also keeps a handle that stands for just this branch, so that it can be recalled, redirected or narrowed by itself. To end the loan, recall that one and then close it. |
+| `transfer(holder, handle, to)` | Moves a handle, with its rights. Whoever has it can recall its copies. |
+| `close(holder, handle)` | Gives up one handle. Its copies keep working, and can still be recalled from above. |
+| `recall(holder, handle)` | Cancels the handle's descendants. The handle itself keeps working. |
+| `redirect(holder, handle, substitute)` | Makes the handle's descendants reach a new value. They keep their rights, so to redact, narrow them first. |
+| `narrow(holder, handle, without)` | Takes some rights away from the handle's descendants. The handle itself keeps them. |
+| `remove_holder(holder)` | Closes all of a holder's handles, and forgets the holder. |
+| `replace_holder(holder, heir)` | Does the same, but first moves the handles that may be transferred to another holder, its *heir*, under its next numbers. `inherited` pairs each one's old name with its new one, and `closed` has the old names of the rest, both in the order that the holder got them. A holder can't be its own heir. |
+| `value_id(holder, handle)`, `value_ids()` | Name the value that a handle reaches, or all the values. `value(id)` reads one. |
+| `holders_of(id)`, `handles_of(holder)` | List who can still reach a value, or what a holder has. `holders_of(id, able_to: :edit)` counts only the handles with that right. |
+| `handle_count(holder)` | Says how many working handles a holder has, in constant time. Kept handles count, and so do those with no rights. A removed holder has 0, as does another table's. |
+
+`close`, `recall`, `redirect` and `remove_holder` return the values that have lost their last
+handle, even if that handle had no rights, and `replace_holder` has them in `handed_back`.
+
+A change that's refused fails with a `Refusal`. That's `:not_held` if the handle doesn't work for
+the caller, `:missing_right` if it lacks a right, or `:unknown_holder` if a holder isn't in this
+table or is named as its own heir. For `insert` and `redirect` the failure is a `Rejected`, which
+also carries the value that you passed. A function can only fail with one type of `Rejected`, so if
+it uses tables of two types, it has to catch the other.
+
+Values may be of a `unique` type, but not one that says `must finish`.
+
 ## Rights
 
-Each handle has any of four rights. The one that `insert` returns has them all, and no handle ever
-gains one.
+Each handle has any of four rights. A first handle has them all, and no handle ever gains one.
 
 | Right | What needs it |
 |-|-|
@@ -107,25 +178,6 @@ set, with `of`, `all`, `has`, `has_all`, `without` and `==`.
 can read an `io.File` can write to the file, and the same goes for a connection, shared memory, or
 the name or id of something that's kept elsewhere. Wrap such a value in a type with private fields,
 whose methods that change anything take `edit self`.
-
-## Redacting a loan
-
-**Take away `:edit` and `:redirect` before you redirect,** as `redact` does in the first example. A
-redirect changes no rights, so a borrower with either one could put back the text that it read
-earlier, and its helpers' handles would read that again.
-
-That protects the handles below the kept one. A borrower still knows what it has read, and whoever
-has a handle above the kept one, with `:redirect`, can still redirect the whole branch.
-
-## Ending a loan
-
-**Recall the kept handle, and then close it,** as `end_loan` does in the first example. The recall
-cancels the borrower's handle and every copy that came from it, whoever has them now.
-
-Closing alone cancels nothing. The borrower's handle and its copies go on working, and keep their
-value in the table. After that they can only be recalled from higher up, along with every other copy
-of that handle. Removing the borrower isn't enough either, since that leaves the copies that it gave
-to others, which may include the host.
 
 ## Upgrading a plug-in
 
@@ -174,37 +226,6 @@ fn main() {
 fn dispose(text: Str) { Console.print("done with {text}") }
 ```
 
-## Calls
-
-| Call | What it does |
-|-|-|
-| `add_holder()` | Adds a holder, who has no handles yet. |
-| `insert(holder, value)` | Stores a value, and gives the holder the first handle to it. |
-| `read(holder, handle)` | Returns the value, only to be read, or none. `has` just says which. |
-| `get(holder, handle)` | Returns the value, to change in place, or none if the handle can't edit it. |
-| `rights_of(holder, handle)` | Returns the handle's rights, or none if it doesn't work for this holder. That differs from the empty set. |
-| `copy(holder, handle, to, rights)` | Gives `to` a new handle, which descends from this one. `rights` is `:only(set)`, or `:same` if it's left out. |
-| `lend(holder, handle, to, rights)` | The same, but the giver also keeps a handle that stands for just this branch, so that it can be recalled, redirected or narrowed by itself. To end the loan, recall that one and then close it. |
-| `transfer(holder, handle, to)` | Moves a handle, with its rights. Whoever has it can recall its copies. |
-| `close(holder, handle)` | Gives up one handle. Its copies keep working, and can still be recalled from above. |
-| `recall(holder, handle)` | Cancels the handle's descendants. The handle itself keeps working. |
-| `redirect(holder, handle, substitute)` | Makes the handle's descendants reach a new value. They keep their rights, so to redact, narrow them first. |
-| `narrow(holder, handle, without)` | Takes some rights away from the handle's descendants. The handle itself keeps them. |
-| `remove_holder(holder)` | Closes all of a holder's handles, and forgets the holder. |
-| `replace_holder(holder, heir)` | The same, but first moves the handles that may be transferred to the heir, under its next numbers. `inherited` pairs each one's old name with its new one, and `closed` has the old names of the rest, both in the order that the holder got them. A holder can't be its own heir. |
-| `value_id(holder, handle)`, `value_ids()` | Name the value that a handle reaches, or all the values. `value(id)` reads one. |
-| `holders_of(id)`, `handles_of(holder)` | List who can still reach a value, or what a holder has. `holders_of(id, able_to: :edit)` counts only the handles with that right. |
-| `handle_count(holder)` | Says how many working handles a holder has, in constant time. Kept handles count, and so do those with no rights. A removed holder has 0, as does another table's. |
-
-`close`, `recall`, `redirect` and `remove_holder` return the values that have lost their last
-handle, even if that handle had no rights, and `replace_holder` has them in `handed_back`.
-
-A change that's refused fails with a `Refusal`, which is `:not_held`, `:missing_right` or
-`:unknown_holder`. For `insert` and `redirect` the failure is a `Rejected`, which also carries the
-value that you passed. Values may be of a `unique` type, but not one that says `must finish`. A
-function can only fail with one type of `Rejected`, so if it uses tables of two types, it has to
-catch the other.
-
 ## What the host has to do
 
 - **Keep the table, and say who is asking.** A call acts for the holder that you pass, so that must
@@ -214,9 +235,11 @@ catch the other.
   because they have the wrong mark. Two tables have the same mark by a chance of one in 2^63, or if
   you provide `Random` yourself and it repeats, as two fakes with the same seed do.
 - **Set your own quota,** if you need one. The table doesn't limit how many handles a holder makes.
-  Ask `handle_count` before each call that would give it more.
+  Ask `handle_count` before each call that would give it more, and see below for how to size it.
 - **Decide who may give to whom.** A holder can't decline a handle. So a plug-in that may copy, lend
   or transfer to anyone, or name its own heir, can use up another's quota.
+
+## Time and memory
 
 On average, a recall, a redirect or a narrowing takes time in proportion to its branch, and
 `remove_holder` to the holder's handles. So does `replace_holder`, apart from sorting them, however
@@ -228,21 +251,14 @@ A table's memory is in proportion to the most handles and holders that it has ha
 ordinary use, with a million handles, each one takes about 370 bytes, or 400 if it lacks a right.
 
 <!-- test/bytes_per_handle.stet holds the table to the one number on the next line. -->
-But **size a quota by 1,900 bytes for each working handle,** which is the most that has been
-measured, rounded up. It isn't a proved limit, and it leaves out what the values themselves own.
-
-- A plug-in that may copy reaches about 1,000 bytes with a chain of closed handles that has a
-  working copy at each link, if each link and each copy has had eight more copies that were closed
-  again. The table has to remember the links, and keeps the room that those copies took.
-- It reaches about 1,700 if the working copies also lack a right and are each redirected to a value
-  of their own, the closed copies come in bursts of 30 to 40 that leave the most room behind, and
-  the table has just grown. Upgrading or redirecting all of those handles at once takes the rest.
+**Size a quota by 1,900 bytes for each working handle,** since a plug-in can make them take far more
+than usual. That's the most that has been measured, rounded up, in [the costliest
+shapes](#the-costliest-shapes). It isn't a proved limit, and it leaves out what the values
+themselves own.
 
 ## What's proved
 
-A handle's *descendants* are the handles that were copied or lent from it, directly or not, even if
-those in between have been closed or transferred. A value's *first handle* is the one that `insert`
-returned.
+The compiler proves the rules below for every input, and not just for those that the tests try.
 
 **Recalls and redirects**
 - A recall cancels exactly the handle's descendants, and a redirect sends exactly those to the
@@ -311,23 +327,37 @@ never looks inside a value.
 
 ## What's only tested
 
-- Against a slow model, with values that can't be copied: that the lists are oldest first, how each
-  holder's numbers count up, and that the table never runs the cleanup of a value that it holds.
-- That the first example's `redact` holds, and its `end_loan` leaves no copy, when the borrowers
-  make random calls.
-- That marks use all 63 bits.
-- That closed handles don't pile up inside the table, and nor does the room that they took.
-- That a million handles in the first of the costly shapes above stay within the larger figure
-  (test/bytes_per_handle.stet), and that 20,000 counts and copies at a quota of 100,000 take under a second.
-- That a program which imports the package can be released with the grant above, and that the
-  examples print what their comments say (test/importer.sh).
-- That copying a table, forging a holder, editing what `read` returns or mixing up tables of
-  different types doesn't compile (test/misuse.sh).
-- That the claim about panics and the laws about whole runs leave out none of the table's methods
+These are checked by tests and scripts, and aren't proved:
+- The lists are oldest first, each holder's numbers count up, and the table never runs the cleanup
+  of a value that it holds. These are tested against a slow model, with values that can't be copied.
+- The first example's `redact` holds, and its `end_loan` leaves no copy, when the borrowers make
+  random calls.
+- Marks use all 63 bits.
+- Closed handles don't pile up inside the table, and nor does the room that they took
+  (tests/spare_room.tests).
+- A million handles in the first of the costliest shapes stay within the figure for a quota
+  (test/bytes_per_handle.stet), and 20,000 counts and copies at a quota of 100,000 take under a
+  second (test/scale.stet).
+- A program which imports the package can be released with the grant above, and the examples print
+  what their comments say (test/importer.sh).
+- Copying a table, forging a holder, editing what `read` returns or mixing up tables of different
+  types doesn't compile (test/misuse.sh).
+- The claim about panics and the laws about whole runs leave out none of the table's methods
   (test/every_method.sh).
 
-The times and the usual sizes above are measured by hand, with test/scale.stet. The larger sizes are
-measured by slow/costly_shapes.sh, which is run by hand too.
+The times and the usual sizes above are measured by hand, with test/scale.stet.
+
+## The costliest shapes
+
+The figure for a quota comes from these two ways of using a table. Each size is for one working
+handle, and is measured by slow/costly_shapes.sh, which is run by hand too.
+
+- A plug-in that may copy reaches about 1,000 bytes with a chain of closed handles that has a
+  working copy at each link, if each link and each copy has had eight more copies that were closed
+  again. The table has to remember the links, and keeps the room that those copies took.
+- It reaches about 1,700 if the working copies also lack a right and are each redirected to a value
+  of their own, the closed copies come in bursts of 30 to 40 that leave the most room behind, and
+  the table has just grown. Upgrading or redirecting all of those handles at once takes the rest.
 
 ## Working on the package
 
@@ -343,5 +373,5 @@ measured by slow/costly_shapes.sh, which is run by hand too.
 | test/ | The scripts, which `stet test --scripts` runs too. They check what only a built program or another project can show, such as time, memory and this page's examples. |
 | slow/ | A script that takes too long for every change. Run it by hand after you change what the table stores. |
 
-A change has to pass `stet prove --thorough`, and then `stet test --thorough --scripts`. NOTES.md has
-the rules that must always hold, and the finer ones that this page leaves out.
+A change has to pass `stet prove --thorough`, and then `stet test --thorough --scripts`. NOTES.md
+has the rules that must always hold, and the finer ones that this page leaves out.
