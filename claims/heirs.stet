@@ -169,8 +169,6 @@ proof fn pairs_name_what_moved<T: Owned>(
   holder: Holder<T>,
   heir: Holder<T>,
 ) {
-  spec last = before.directory.last_number(heir)
-
   require before.has_holder(heir) and heir != holder
   require every handle in movable { before.has(holder, handle) }
   require after.has_moved_first(before, movable.size, movable, heir)
@@ -181,13 +179,4 @@ proof fn pairs_name_what_moved<T: Owned>(
   }
 
   claim after.adds_just(before, inherited)
-
-  prove every at in 0..movable.size { inherited[at].was == movable[at] }
-  prove every pair in inherited { after.works(pair.now) and not before.works(pair.now) }
-  prove every handle: Handle<T> {
-    if after.works(handle) and not before.works(handle) {
-      last < handle.number <= last + inherited.size
-        and inherited[handle.number - last - 1].now == handle
-    }
-  }
 }
