@@ -38,6 +38,7 @@ fn HandleTable.transfer_all(edit self, holder: Holder<T>, heir: Holder<T>) -> Li
   claim if succeeds { have_next_numbers(result, heir, old self) }
   claim if succeeds { @adds_just(old self, result) }
   claim if succeeds { @carries_over_ids(old self, result) }
+  claim if succeeds { @carries_over_descent_among(old self, result) }
 
   movable = @transferable_handles_of(holder)
   var inherited = List<Inherited<T>>()
